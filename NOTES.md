@@ -1,0 +1,20 @@
+# Notes
+
+## Open questions about the spec
+- **Is a U-turn a possible turn?** The spec only rules out banned turns, so a U-turn is allowed
+  wherever it isn't banned. Drivers may use one to get around a banned turn.
+- **How is a change judged when it alters who can travel at all?** Cutting trips off lowers the
+  total, and connecting new ones raises it. So only trips with a route both before and after are
+  compared, the others are counted separately, and a change that cuts off any trip never "helps".
+- **Which addition is to blame when a proposal has several?** Each is judged with the rest of the
+  proposal in place, by solving the proposal again without it.
+
+## Rules that must always hold
+1. No route uses a closed road or a banned turn.
+2. No trip is lost. Each one is on a route, or is listed with its exact count as having none, and
+   it's only listed if there really is none.
+3. When the report says that traffic has settled, nobody can find a faster route.
+4. The true total travel time is within the error that the report gives.
+5. A change smaller than that error is reported as inconclusive, never as better or worse.
+6. An addition that makes total travel worse is flagged, and a change that cuts trips off is never
+   said to help.
