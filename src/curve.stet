@@ -1,0 +1,31 @@
+// How a road slows down as it fills. This is the Bureau of Public Roads formula:
+//
+//     travel time = minutes + delay * (flow / capacity) ^ power
+
+// These ranges are far wider than any real road needs. They keep every time and total finite, even
+// if the largest possible number of trips all take the same road.
+pub type Minutes = F64 where 0 <= it <= 1e6
+pub type Capacity = F64 where 1 <= it <= 1e9
+pub type Power = Int where 1 <= it <= 10
+
+const usual_delay_share = 0.15
+
+pub data Curve {
+  minutes: Minutes,  // the travel time when the road is empty
+  capacity: Capacity,
+  delay: Minutes? = none,  // the extra time at capacity, if it isn't the usual share of `minutes`
+  power: Power = 4,
+}
+
+pub fn Curve.delay_at_capacity(self) -> F64 { @delay else usual_delay_share * @minutes }
+
+pub fn Curve.delay_at(self, flow: F64) -> F64 {
+  @delay_at_capacity() * (flow / @capacity).powi(@power)
+}
+
+pub fn Curve.time_at(self, flow: F64) -> F64 { @minutes + @delay_at(flow) }
+
+// Returns the minutes that one more trip would add to the travel time.
+pub fn Curve.slope_at(self, flow: F64) -> F64 {
+  @delay_at_capacity() * F64(@power) * (flow / @capacity).powi(@power - 1) / @capacity
+}
