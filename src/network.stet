@@ -78,3 +78,7 @@ pub spec fn Network.is_route(self, from: PlaceId, to: PlaceId, route: [LinkId]) 
     and @links[route[0]].from == from
     and @links[route[route.size - 1]].to == to
 }
+
+pub spec fn Network.is_cut_off(self, from: PlaceId, to: PlaceId) -> Bool {
+  every route: List<LinkId> { not @is_route(from, to, route) }
+}

@@ -1,0 +1,70 @@
+// Random networks, and slow, plain answers about them, for the other modules' tests.
+import random
+import ./curve { Curve }
+import ./network { LinkId, Network, PlaceId }
+
+// A few places with parallel roads, closed roads, banned turns and roads that never slow down.
+pub fn random_network(edit rng: random.Rng) -> Network {
+  var network = Network.new()
+  place_count = 2 + rng.below(5)
+  for place in 0..place_count { _ = network.add_place("P{place}") }
+  for road in 0..rng.below(20) {
+    from = rng.below(place_count)
+    to = (from + 1 + rng.below(place_count - 1)) % place_count
+    link = network.add_link("R{road}", from, to, random_curve(edit rng))
+    network.set_open(link, rng.chance(0.9))
+  }
+
+  for id, link in copy network.links {
+    for next in copy network.places[link.to].exits {
+      if rng.chance(0.25) { network.ban_turn(id, next) }
+    }
+  }
+
+  network
+}
+
+fn random_curve(edit rng: random.Rng) -> Curve {
+  Curve {
+    minutes: F64(rng.below(10)),
+    capacity: F64(100 * (1 + rng.below(10))),
+    delay: if rng.chance(0.5) { none } else { F64(rng.below(6)) },
+    power: 1 + rng.below(5),
+  }
+}
+
+pub fn is_legal(network: Network, from: PlaceId, to: PlaceId, route: [LinkId]) -> Bool {
+  var place = from
+  for step, id in route {
+    link = network.links[id]
+    if link.from != place or not link.is_open { return false }
+    if step > 0 and network.links[route[step - 1]].banned_next.has(id) { return false }
+    place = link.to
+  }
+
+  place == to
+}
+
+// Tries every turn again until nothing improves. Returns infinity if there's no route.
+pub fn least_cost(network: Network, costs: [F64], from: PlaceId, to: PlaceId) -> F64 {
+  if from == to { return 0 }
+  var best = List.filled(costs.size, F64.infinity())
+  for _ in 0..costs.size {
+    for id, link in network.links {
+      if not link.is_open { continue }
+      if link.from == from { best[id] = costs[id] }
+      for previous_id, previous in network.links {
+        if previous.to == link.from and not previous.banned_next.has(id) {
+          best[id] = min(best[id], best[previous_id] + costs[id])
+        }
+      }
+    }
+  }
+
+  var least = F64.infinity()
+  for id, link in network.links {
+    if link.to == to { least = min(least, best[id]) }
+  }
+
+  least
+}

@@ -1,0 +1,161 @@
+// The fastest routes from one place to all the others.
+//
+// This is Dijkstra's search over links and not places, since a banned turn makes the way onward
+// depend on the way in. The fastest route may even pass a junction twice. A link costs the same
+// whichever link it's entered from, so the first way that's found onto it is the fastest.
+import ./network { LinkId, Network, PlaceId }
+
+part proofs/search
+
+type Entry = unreached | first | after(LinkId)
+
+// Reaching the far end of a link.
+data Arrival { cost: F64, link: LinkId }
+
+pub type Tree {
+  pub readonly network: read Network,
+  pub readonly origin: PlaceId,
+  entries: List<Entry>,      // for each link, how the fastest route gets onto it
+  arrivals: List<Arrival?>,  // for each place, the earliest
+}
+  claim are_legal(@network, @origin, @entries)
+  claim are_real(@network, @entries, @arrivals)
+  claim has_every_start(@network, @origin, @entries)
+  claim every link in 0..@entries.size {
+    if is_reached(@entries, link) { is_followed(@network, @entries, @arrivals, link) }
+  }
+
+fn is_earlier(a: Arrival, b: Arrival) -> Bool { a.cost < b.cost }
+
+// `costs` has the time that each link takes, and none may be negative.
+pub fn from(network: Network, costs: [F64], origin: PlaceId) -> Tree {
+  claim identical(result.network, network) and result.origin == origin
+
+  var entries = List.filled(network.links.size, Entry.unreached)
+  var arrivals = List<Arrival?>.filled(network.places.size, none)
+  var queue = Heap<Arrival>()
+  for at, link in network.places[origin].exits {
+    invariant are_legal(network, origin, entries)
+    invariant every done in network.places[origin].exits[..at] {
+      if network.is_open(done) { is_reached(entries, done) }
+    }
+
+    invariant every queued in queue.items() { is_reached(entries, queued.link) }
+    invariant every other in 0..entries.size {
+      if is_reached(entries, other) { is_queued(queue.items(), other) }
+    }
+
+    if not network.links[link].is_open { continue }
+    entries[link] = :first
+    enqueue(edit queue, Arrival { cost: costs[link], link })
+  }
+
+  loop {
+    invariant are_legal(network, origin, entries)
+    invariant are_real(network, entries, arrivals)
+    invariant has_every_start(network, origin, entries)
+    invariant every queued in queue.items() { is_reached(entries, queued.link) }
+    invariant every link in 0..entries.size {
+      if is_reached(entries, link) {
+        is_queued(queue.items(), link) or is_followed(network, entries, arrivals, link)
+      }
+    }
+
+    arrival = dequeue(edit queue) else break
+    place = network.links[arrival.link].to
+    if arrivals[place] is none { arrivals[place] = arrival }
+    take_turns(network, costs, arrival, edit entries, edit queue)
+  }
+
+  Tree { network, origin, entries, arrivals }
+}
+
+// Queues each link that can be reached for the first time by turning off this one.
+fn take_turns(
+  network: Network,
+  costs: [F64],
+  arrival: Arrival,
+  edit entries: List<Entry>,
+  edit queue: Heap<Arrival>,
+) {
+  proved require entries.size == network.links.size and network.is_open(arrival.link)
+  claim has_spread(network, arrival.link, old entries, old queue.items(), entries, queue.items())
+  claim every next in 0..entries.size {
+    if network.may_turn(arrival.link, next) { is_reached(entries, next) }
+  }
+
+  link = network.links[arrival.link]
+  for at, next in network.places[link.to].exits {
+    invariant has_spread(
+      network,
+      arrival.link,
+      old entries,
+      old queue.items(),
+      entries,
+      queue.items(),
+    )
+    invariant every done in network.places[link.to].exits[..at] {
+      if network.may_turn(arrival.link, done) { is_reached(entries, done) }
+    }
+
+    if entries[next] is not :unreached { continue }
+    if not network.links[next].is_open or link.banned_next.has(next) { continue }
+    entries[next] = :after(arrival.link)
+    enqueue(edit queue, Arrival { cost: arrival.cost + costs[next], link: next })
+  }
+}
+
+fn enqueue(edit queue: Heap<Arrival>, arrival: Arrival) {
+  claim every link: LinkId {
+    is_queued(queue.items(), link) == (link == arrival.link or is_queued(old queue.items(), link))
+  }
+
+  queue.push(arrival, is_earlier)
+}
+
+fn dequeue(edit queue: Heap<Arrival>) -> Arrival? {
+  claim every link: LinkId {
+    is_queued(old queue.items(), link) == (result?.link == link or is_queued(queue.items(), link))
+  }
+
+  claim if result is none { queue.items().is_empty() }
+
+  queue.pop(is_earlier)
+}
+
+// Returns none if there's no route.
+pub fn Tree.cost_to(self, place: PlaceId) -> F64? {
+  if place == @origin { 0 } else { @arrivals[place]?.cost }
+}
+
+pub fn Tree.route_to(self, place: PlaceId) -> List<LinkId>? {
+  // The route uses no closed road and no banned turn.
+  claim if result is some(found) { @network.is_route(@origin, place, found) }
+
+  // There's no answer only if there's no such route.
+  claim if result is none { @network.is_cut_off(@origin, place) }
+
+  if place == @origin { return [] }
+  arrival = @arrivals[place] else {
+    prove every route: List<LinkId> { not @network.is_route(@origin, place, route) } by {
+      reaches_all_of(self, place, route, route.size - 1)
+    }
+
+    return none
+  }
+
+  var link = arrival.link, backward: List<LinkId> = [link]
+  while @entries[link] is :after(previous) {
+    invariant is_reached(@entries, link)
+    invariant backward.size > 0
+      and backward[0] == arrival.link
+      and backward[backward.size - 1] == link
+    invariant every step in backward { @network.is_open(step) }
+    invariant every i in 1..backward.size { @network.may_turn(backward[i], backward[i - 1]) }
+
+    link = previous
+    backward.push(link)
+  }
+
+  backward.reversed()
+}
