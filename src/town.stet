@@ -1,0 +1,133 @@
+// A town: its network and the trips that people make, built up a line at a time.
+import ./curve { Curve }
+import ./network { LinkId, Network, PlaceId }
+import ./statement { Mistake, Road, Settings, Statement, Stretch, Trips, Turn }
+
+// All the trips from one place to another.
+pub data Demand { from: PlaceId, to: PlaceId, trips: Trips }
+
+pub type Town {
+  pub readonly network: Network = Network.new(),
+  pub readonly total_trips: Trips = 0,
+  trips: Map<(PlaceId, PlaceId), Trips> = Map(),
+  places: Map<Text, PlaceId> = Map(),
+  roads: Map<Text, List<LinkId>> = Map(),
+}
+  claim @total_trips == @trips.values().sum()
+
+pub data BadLine { number: Int, message: Text }
+
+pub fn parse(text: Str) -> Town {
+  var town = Town {}
+  each_statement(text, line => town.apply(line))
+  town
+}
+
+fn each_statement(text: Str, handle: fn(Statement) fails Mistake) {
+  for index, line in text.trim_prefix("\u{feff}").lines() {
+    {
+      if statement.parse(line) is some(parsed) { handle(parsed) }
+    } catch mistake {
+      fail BadLine { number: index + 1, message: mistake.message }
+    }
+  }
+}
+
+// Returns each pair of places that has any trips, in the order that they were first named.
+pub fn Town.demands(self) -> List<Demand> {
+  claim result.sum(demand => demand.trips) == @total_trips
+
+  @trips.map(((from, to), trips) => Demand { from, to, trips })
+}
+
+fn Town.apply(edit self, line: Statement) {
+  match line {
+    :road(road) => @add_road(road)
+    :change(stretch, settings) => for link in @links_of(stretch) {
+      @network.set_curve(link, changed(@network.links[link].curve, settings))
+    }
+    :close(stretch) => for link in @links_of(stretch) { @network.set_open(link, false) }
+    :open(stretch) => for link in @links_of(stretch) { @network.set_open(link, true) }
+    :ban(turn) => {
+      (link, next) = @links_of_turn(turn)
+      @network.ban_turn(link, next)
+    }
+    :allow(turn) => {
+      (link, next) = @links_of_turn(turn)
+      @network.allow_turn(link, next)
+    }
+    :trips(from, to, count) => @add_trips(from, to, count)
+  }
+}
+
+fn changed(curve: Curve, settings: Settings) -> Curve {
+  Curve {
+    minutes: settings.minutes else curve.minutes,
+    capacity: settings.capacity else curve.capacity,
+    delay: settings.delay else curve.delay,
+    power: settings.power else curve.power,
+  }
+}
+
+fn Town.add_road(edit self, road: Road) {
+  if @roads.has(road.name) {
+    fail Mistake { message: "there's already a road \"{road.name}\"" }
+  }
+
+  if road.from == road.to {
+    fail Mistake { message: "a road has to join two different places" }
+  }
+
+  (some(minutes), some(capacity)) = (road.settings.minutes, road.settings.capacity)
+    else fail Mistake { message: "a road needs both minutes and capacity" }
+
+  curve = changed(Curve { minutes, capacity }, road.settings)
+  from = @place_named(road.from)
+  to = @place_named(road.to)
+  var links: List<LinkId> = [@network.add_link(road.name, from, to, curve)]
+  if road.is_two_way { links.push(@network.add_link(road.name, to, from, curve)) }
+  @roads[road.name] = links
+}
+
+// A place that no road reaches is no mistake, since a proposal may connect it.
+fn Town.add_trips(edit self, from: Str, to: Str, count: Trips) {
+  if count == 0 { return }
+  pair = (@place_named(from), @place_named(to))
+  if count > Int.max_value() - @total_trips {
+    fail Mistake { message: "the trips add up to more than {Int.max_value()}" }
+  }
+
+  @trips[pair] = (@trips.get(pair) else 0) + count
+  @total_trips += count
+}
+
+// Adds the place if it's new.
+fn Town.place_named(edit self, name: Str) -> PlaceId {
+  if @places.get(name) is some(known) { return known }
+  place = @network.add_place(name)
+  @places[name] = place
+  place
+}
+
+fn Town.road_named(self, name: Str) -> [LinkId] {
+  @roads.get(name) else fail Mistake { message: "there's no road \"{name}\" before this line" }
+}
+
+fn Town.links_of(self, stretch: Stretch) -> List<LinkId> {
+  if stretch.from is some(place) { return [@link_from(stretch.road, place)] }
+  copy @road_named(stretch.road)
+}
+
+fn Town.link_from(self, road: Str, place: Str) -> LinkId {
+  @road_named(road).first_where(link => @network.links[link].from == @places.get(place))
+    else fail Mistake { message: "\"{road}\" doesn't lead from \"{place}\"" }
+}
+
+fn Town.link_to(self, road: Str, place: Str) -> LinkId {
+  @road_named(road).first_where(link => @network.links[link].to == @places.get(place))
+    else fail Mistake { message: "\"{road}\" doesn't lead to \"{place}\"" }
+}
+
+fn Town.links_of_turn(self, turn: Turn) -> (LinkId, LinkId) {
+  (@link_to(turn.road, turn.at), @link_from(turn.onto, turn.at))
+}

@@ -1,0 +1,65 @@
+const streets = """
+  road High Mill <-> Market minutes 4 capacity 900
+  road Low Market -> Quay minutes 2 capacity 300 delay 5 power 2
+
+  """
+
+fn mistake_in(lines: Str) -> Text {
+  _ = parse(streets + lines) catch bad { return "{bad.number}: {bad.message}" }
+  "no mistake"
+}
+
+test "a two-way road has a link for each direction" {
+  network = parse(streets).network
+  expect network.places.map(place => place.name) == ["Mill", "Market", "Quay"]
+  expect network.links.map(link => (link.road, link.from, link.to))
+    == [("High", 0, 1), ("High", 1, 0), ("Low", 1, 2)]
+  expect network.links[1].curve == Curve { minutes: 4, capacity: 900 }
+  expect network.links[2].curve == Curve { minutes: 2, capacity: 300, delay: 5, power: 2 }
+}
+
+test "a whole road or one direction is closed and opened" {
+  (lines, open) = each(
+    ("close High", [false, false, true]),
+    ("close High from Market", [true, false, true]),
+    ("close High\nopen High from Market", [false, true, true]),
+  )
+  expect parse(streets + lines).network.links.map(link => link.is_open) == open[..]
+}
+
+test "a change keeps the settings that it doesn't name" {
+  links = parse(streets + "change Low capacity 600\nchange High from Mill minutes 8").network.links
+  expect links[2].curve == Curve { minutes: 2, capacity: 600, delay: 5, power: 2 }
+  expect links[0].curve.delay_at_capacity() == 1.2 and links[1].curve.minutes == 4
+}
+
+test "a ban covers one turn, which may be a U-turn" {
+  bans = "ban High onto Low at Market\nban High onto High at Mill\n"
+  expect parse(streets + bans).network.links.map(link => link.banned_next) == [[2], [0], []]
+  expect parse(streets + bans + "allow High onto Low at Market").network.links[0].banned_next == []
+}
+
+test "trips between the same places add up, and none is too remote to count" {
+  town = parse(streets + "trips Mill -> Quay 5\ntrips Farm -> Mill 2\ntrips Mill -> Quay 7")
+  expect town.demands()
+    == [Demand { from: 0, to: 2, trips: 12 }, Demand { from: 3, to: 0, trips: 2 }]
+  expect town.total_trips == 14
+  expect parse("trips A -> B 0").demands().is_empty()
+}
+
+test "a file from Windows is read" {
+  expect parse("\u{feff}trips A -> B 1\r\n\r\ntrips A -> B 2\r\n").total_trips == 3
+}
+
+test "a line that doesn't fit the town is refused, with its number" {
+  expect mistake_in("\nclose Hihg") == `4: there's no road "Hihg" before this line`
+  expect mistake_in("close Low from Quay") == `3: "Low" doesn't lead from "Quay"`
+  expect mistake_in("ban Low onto High at Market") == `3: "Low" doesn't lead to "Market"`
+  expect mistake_in("ban High onto Low at Nowhere") == `3: "High" doesn't lead to "Nowhere"`
+  expect mistake_in("road Low A -> B minutes 1 capacity 1") == `3: there's already a road "Low"`
+  expect mistake_in("road Ring A -> A minutes 1 capacity 1")
+    == "3: a road has to join two different places"
+  expect mistake_in("road New A -> B minutes 1") == "3: a road needs both minutes and capacity"
+  expect mistake_in("trips A -> B 9223372036854775807\ntrips B -> A 1")
+    == "4: the trips add up to more than 9223372036854775807"
+}
