@@ -1,0 +1,41 @@
+import ./town
+
+// Two parallel roads, with 1,000 trips on the first, and the switch from that to the second.
+fn two_roads(first: Str, second: Str, routing: Routing) -> (Traffic, Switch) {
+  network = town.parse("road One A -> B {first}\nroad Two A -> B {second}").network
+  var switch = Switch.new(2)
+  switch.set([0], [1])
+  (Traffic.new(network, routing, [1000, 0]), switch)
+}
+
+const narrow = "minutes 0 capacity 100 delay 1 power 1"
+
+test "a switch leaves out the links that both routes use" {
+  var switch = Switch.new(6)
+  switch.set([0, 1, 2, 3], [0, 4, 2, 5])
+  expect switch.leaving == [1, 3] and switch.joining == [4, 5]
+
+  switch.set([5], [1])
+  expect switch.leaving == [5] and switch.joining == [1]
+}
+
+test "drivers switch until two roads cost the same" {
+  (routing, staying) = each((Routing.selfish, 600.0), (Routing.coordinated, 300.0))
+  (start, switch) = two_roads(narrow, "minutes 6 capacity 1 delay 0", routing)
+  var traffic = copy start
+  traffic.apply(switch, traffic.trips_to_switch(switch, 1000))
+  expect traffic.flows == [staying, 1000 - staying] and traffic.costs == [6, 6]
+}
+
+test "nobody switches to a slower road, and no more switch than are there" {
+  (slower, switch) = two_roads(narrow, "minutes 11 capacity 100", :selfish)
+  expect slower.trips_to_switch(switch, 1000) == 0
+
+  (fixed, _) = two_roads("minutes 5 capacity 1 delay 0", "minutes 4 capacity 1 delay 0", :selfish)
+  expect fixed.trips_to_switch(switch, 70) == 70
+}
+
+test "an empty road with little capacity isn't swamped" {
+  (traffic, switch) = two_roads(narrow, "minutes 1 capacity 1 power 10", :selfish)
+  expect 0.7 < traffic.trips_to_switch(switch, 1000) < 1.6
+}
