@@ -2,6 +2,7 @@
 import random
 import ./curve { Curve }
 import ./network { LinkId, Network, PlaceId }
+import ./town { Demand }
 
 // A few places with parallel roads, closed roads, banned turns and roads that never slow down.
 pub fn random_network(edit rng: random.Rng) -> Network {
@@ -32,6 +33,26 @@ fn random_curve(edit rng: random.Rng) -> Curve {
     power: 1 + rng.below(5),
   }
 }
+
+pub fn random_demands(edit rng: random.Rng, network: Network) -> List<Demand> {
+  List.filled_by(rng.below(8), _ => Demand {
+    from: rng.below(network.places.size),
+    to: rng.below(network.places.size),
+    trips: 1 + rng.below(1500),
+  })
+}
+
+// Braess's network, without the shortcut from North to South that makes everyone slower.
+pub const braess = """
+  road NorthBridge Home -> North minutes 0 capacity 100 delay 1 power 1
+  road NorthRing North -> Work minutes 45 capacity 4000 delay 0
+  road SouthRing Home -> South minutes 45 capacity 4000 delay 0
+  road SouthBridge South -> Work minutes 0 capacity 100 delay 1 power 1
+  trips Home -> Work 4000
+
+  """
+
+pub const shortcut = "road Shortcut North -> South minutes 0 capacity 4000\n"
 
 pub fn is_legal(network: Network, from: PlaceId, to: PlaceId, route: [LinkId]) -> Bool {
   var place = from

@@ -1,0 +1,133 @@
+// Spreads trips over a network until nobody can find a cheaper route.
+//
+// Each round searches for every journey's cheapest route, which also shows how far the traffic is
+// from settled. It then shifts trips among the routes that are known (gradient projection).
+import math
+import ./journey { Journey }
+import ./network { Network }
+import ./search
+import ./town { Demand }
+import ./traffic { Routing, Switch, Traffic }
+
+// Shifting trips among known routes is much cheaper than searching for new ones.
+const sweeps_per_round = 20
+
+pub data Limits {
+  tolerance: F64 = 1e-9,  // Traffic has settled when `Gap.worst_share` is no more than this.
+  max_rounds: Int = 500,
+}
+
+// How much drivers could still save by switching routes, each on their own.
+pub data Gap {
+  total: F64 = 0,        // the sum over all trips, in minutes
+  worst_share: F64 = 0,  // the most that anyone could save, as a share of what their trip costs
+}
+
+pub data Solution {
+  journeys: List<Journey>,
+  flows: List<F64>,  // for each link
+  gap: Gap,
+  rounds: Int,
+  is_settled: Bool,
+}
+
+// There's one sound journey for each demand, in the same order.
+pub spec fn accounts_for(journeys: [Journey], network: Network, demands: [Demand]) -> Bool {
+  journeys.size == demands.size and every at, journey in journeys {
+    journey.demand == demands[at] and journey.is_sound(network)
+  }
+}
+
+// This is quickest when demands that start at the same place are next to each other.
+pub fn solve(network: Network, demands: [Demand], routing: Routing, limits: Limits) -> Solution {
+  claim accounts_for(result.journeys, network, demands)
+
+  var journeys = on_empty_roads(network, demands), rounds = 0
+  var switch = Switch.new(network.links.size)
+  loop {
+    var traffic = Traffic.new(network, routing, count_flows(network, journeys))
+    gap = find_cheaper_routes(network, traffic, edit journeys)
+    is_settled = gap.worst_share <= limits.tolerance
+    if is_settled or rounds >= limits.max_rounds {
+      drop_unused_routes(edit journeys)
+      return Solution { journeys, flows: traffic.flows, gap, rounds, is_settled }
+    }
+
+    for _ in 0..sweeps_per_round { rebalance(edit journeys, edit traffic, edit switch) }
+
+    drop_unused_routes(edit journeys)
+    rounds += 1
+  }
+}
+
+fn on_empty_roads(network: Network, demands: [Demand]) -> List<Journey> {
+  claim accounts_for(result, network, demands)
+
+  first = demands.first() else return []
+  costs = network.links.map(link => F64(link.curve.minutes))
+  var journeys = List<Journey>(), fastest = search.from(network, costs, first.from)
+  for demand in demands {
+    if fastest.origin != demand.from { fastest = search.from(network, costs, demand.from) }
+    journeys.push(Journey.new(demand, fastest))
+  }
+
+  journeys
+}
+
+// Flows are counted afresh in each round, and exactly, so that rounding errors can't pile up.
+fn count_flows(network: Network, journeys: [Journey]) -> List<F64> {
+  var flows = List.filled(network.links.size, math.ExactSum.new())
+  for journey in journeys {
+    for route in journey.routes {
+      for link in route.links { flows[link].add(journey.trips_on(route)) }
+    }
+  }
+
+  flows.map(flow => flow.value())
+}
+
+fn find_cheaper_routes(network: Network, traffic: Traffic, edit journeys: List<Journey>) -> Gap {
+  proved require every journey in journeys { journey.is_sound(network) }
+  claim accounts_for(journeys, network, (old journeys).map(journey => journey.demand))
+
+  if journeys.is_empty() { return Gap {} }
+  var gap = Gap {}, cheapest = search.from(network, traffic.costs, journeys[0].demand.from)
+  for edit journey in journeys {
+    invariant identical(cheapest.network, network)
+    invariant accounts_for(journeys, network, (old journeys).map(earlier => earlier.demand))
+
+    origin = journey.demand.from
+    if cheapest.origin != origin { cheapest = search.from(network, traffic.costs, origin) }
+    least = cheapest.cost_to(journey.demand.to) else continue
+    gap.add(journey, traffic, least)
+    journey.consider(cheapest, traffic)
+  }
+
+  gap
+}
+
+fn Gap.add(edit self, journey: Journey, traffic: Traffic, least: F64) {
+  for route in journey.routes {
+    cost = traffic.cost_of(route.links)
+    if cost <= least { continue }
+    @total += journey.trips_on(route) * (cost - least)
+    @worst_share = max(@worst_share, (cost - least) / cost)
+  }
+}
+
+fn rebalance(edit journeys: List<Journey>, edit traffic: Traffic, edit switch: Switch) {
+  claim have_only_routes_of(journeys, old journeys)
+
+  for edit journey in journeys { journey.rebalance(edit traffic, edit switch) }
+}
+
+fn drop_unused_routes(edit journeys: List<Journey>) {
+  claim have_only_routes_of(journeys, old journeys)
+
+  for edit journey in journeys { journey.drop_unused_routes() }
+}
+
+spec fn have_only_routes_of(journeys: [Journey], earlier: [Journey]) -> Bool {
+  journeys.size == earlier.size
+    and every at, journey in journeys { journey.has_only_routes_of(earlier[at]) }
+}

@@ -1,0 +1,74 @@
+import random
+import ./samples { braess, shortcut }
+import ./town
+
+fn solved(text: Str, routing: Routing, limits: Limits = Limits {}) -> Solution {
+  described = town.parse(text)
+  solve(described.network, described.demands(), routing, limits)
+}
+
+fn has_flows(solution: Solution, expected: [F64]) -> Bool {
+  solution.is_settled
+    and solution.flows.size == expected.size
+    and (every link, flow in solution.flows { flow.is_near(expected[link], 0.001) })
+}
+
+test "Braess's network has the flows that the textbooks give" {
+  expect has_flows(solved(braess, :selfish), [2000, 2000, 2000, 2000])
+  expect has_flows(solved(braess + shortcut, :selfish), [4000, 0, 0, 4000, 4000])
+  expect has_flows(solved(braess + shortcut, :coordinated), [2250, 1750, 1750, 2250, 500])
+}
+
+test "a closed road or a banned turn keeps everyone off the shortcut" {
+  rule = each("close Shortcut", "ban Shortcut onto SouthBridge at South")
+  expect has_flows(solved(braess + shortcut + rule, each(Routing.all)), [2000, 2000, 2000, 2000, 0])
+}
+
+test "traffic that hasn't settled when the rounds run out says so" {
+  solution = solved(braess, :selfish, Limits { max_rounds: 0 })
+  expect not solution.is_settled and solution.rounds == 0
+  expect solution.gap == Gap { total: 4000 * 40, worst_share: 40.0 / 85.0 }
+}
+
+test "a small journey settles too, beside one that's a trillion times its size" {
+  others = "road Far X -> Y minutes 9 capacity 1000000000\ntrips X -> Y 4000000000000000"
+  expect has_flows(solved(braess + others, :selfish), [2000, 2000, 2000, 2000, 4e15])
+}
+
+// This is worked out from the formula, and not by the program's own functions.
+fn plain_costs(network: Network, flows: [F64], routing: Routing) -> List<F64> {
+  List.filled_by(flows.size, link => {
+    curve = network.links[link].curve
+    power = F64(curve.power)
+    delay = (curve.delay else (0.15 * curve.minutes)) * (flows[link] / curve.capacity).pow(power)
+    curve.minutes + delay + if routing == :coordinated { power * delay } else { 0 }
+  })
+}
+
+test "every trip is on a legal route that's as cheap as any, or has none" (
+  seed: u32,
+  routing: Routing,
+) {
+  var rng = random.new(seed)
+  network = samples.random_network(edit rng)
+  demands = samples.random_demands(edit rng, network)
+  solution = solve(network, demands, routing, Limits {})
+  expect solution.is_settled and solution.journeys.map(journey => journey.demand) == demands
+
+  costs = plain_costs(network, solution.flows, routing)
+  var flows = List.filled(network.links.size, 0.0)
+  for journey in solution.journeys {
+    Demand { from, to, trips } = journey.demand
+    least = samples.least_cost(network, costs, from, to)
+    expect journey.is_stranded() == (least == F64.infinity())
+    if journey.is_stranded() { continue }
+    expect journey.routes.sum(route => journey.trips_on(route)).is_near(F64(trips), 1e-9)
+    for route in journey.routes {
+      expect samples.is_legal(network, from, to, route.links)
+      expect route.links.sum(link => costs[link]) <= least * (1 + 1.001e-9)
+      for link in route.links { flows[link] += journey.trips_on(route) }
+    }
+  }
+
+  expect has_flows(solution, flows)
+}
