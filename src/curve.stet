@@ -29,3 +29,16 @@ pub fn Curve.time_at(self, flow: F64) -> F64 { @minutes + @delay_at(flow) }
 pub fn Curve.slope_at(self, flow: F64) -> F64 {
   @delay_at_capacity() * F64(@power) * (flow / @capacity).powi(@power - 1) / @capacity
 }
+
+// Returns the average delay over all the flows from one to the other. It doesn't subtract two
+// integrals, so it stays accurate when the flows are almost equal.
+pub fn Curve.mean_delay(self, from: F64, to: F64) -> F64 {
+  (start, end) = (from / @capacity, to / @capacity)
+  var sum = 1.0, end_power = 1.0
+  for _ in 0..@power {
+    end_power *= end
+    sum = sum * start + end_power
+  }
+
+  @delay_at_capacity() * sum / F64(@power + 1)
+}

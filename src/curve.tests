@@ -19,3 +19,11 @@ test "the largest flow has a finite total time on any road" (curve: Curve) {
   flow = F64(Int.max_value())
   expect (flow * flow * curve.time_at(flow)).is_finite()
 }
+
+test "the mean delay is the area under the curve, over its width" (power: Power) {
+  curve = Curve { minutes: 3, capacity: 1, delay: 1, power }
+  area = (3.0.powi(power + 1) - 1) / F64(power + 1)
+  expect curve.mean_delay(1, 3).is_near(area / 2, 1e-9)
+  expect curve.mean_delay(3, 1).is_near(area / 2, 1e-9)
+  expect curve.mean_delay(2, 2).is_near(curve.delay_at(2), 1e-9)
+}

@@ -8,7 +8,11 @@ import ./traffic { Switch, Traffic }
 pub const all_shares = 1 << 60
 pub type Shares = Int where 0 <= it <= all_shares
 
-pub data Route { links: List<LinkId>, shares: Shares }
+pub data Route {
+  links: List<LinkId>,
+  shares: Shares,
+  past_shares: Shares,  // The route's trend is the change since it had these.
+}
 
 pub type Journey { pub readonly demand: Demand, pub readonly routes: List<Route> }
   // If there's any route, every trip is on one.
@@ -26,7 +30,7 @@ pub fn Journey.new(demand: Demand, fastest: Tree) -> Journey {
   claim result.demand == demand and result.is_sound(fastest.network)
 
   links = fastest.route_to(demand.to) else return Journey { demand, routes: [] }
-  Journey { demand, routes: [Route { links, shares: all_shares }] }
+  Journey { demand, routes: [Route { links, shares: all_shares, past_shares: all_shares }] }
 }
 
 pub fn Journey.is_stranded(self) -> Bool { @routes.is_empty() }
@@ -43,7 +47,7 @@ pub fn Journey.consider(edit self, fastest: Tree, traffic: Traffic) {
   cost = fastest.cost_to(@demand.to) else return
   if @routes.any(route => traffic.cost_of(route.links) <= cost) { return }
   links = fastest.route_to(@demand.to) else panic("a place that has a cost has a route")
-  @routes.push(Route { links, shares: 0 })
+  @routes.push(Route { links, shares: 0, past_shares: 0 })
 }
 
 // Moves trips from each of the other routes toward the cheapest.
@@ -69,6 +73,47 @@ fn Journey.shares_for(self, trips: F64, route: Route) -> Shares {
 
   if trips >= @trips_on(route) { return route.shares }
   (trips / @trips_per_share()).ceil().to_int_clamped(0, route.shares)
+}
+
+// Returns each route's shares if its trend went on for `factor` times as long again, or for as long
+// as there are trips to move. The busiest route makes up the difference.
+fn Journey.shares_after_trend(self, factor: F64) -> List<Shares> {
+  claim result.size == @routes.size and result.sum() == @routes.sum(route => route.shares)
+
+  var shares = @routes.map(route => route.shares)
+  busiest = @routes.find_max_by(route => route.shares) else return shares
+  for at, route in @routes {
+    if at == busiest { continue }
+    trend = F64(route.shares - route.past_shares)
+    gain = (factor * trend).to_int_clamped(-shares[at], shares[busiest])
+    shares[at] += gain
+    shares[busiest] -= gain
+  }
+
+  shares
+}
+
+// Adds to `changes` the trips that each link would gain from `follow_trend`.
+pub fn Journey.preview_trend(self, factor: F64, edit changes: [F64]) {
+  if @routes.size < 2 { return }
+  for at, shares in @shares_after_trend(factor) {
+    route = @routes[at]
+    if shares == route.shares { continue }
+    trips = F64(shares - route.shares) * @trips_per_share()
+    for link in route.links { changes[link] += trips }
+  }
+}
+
+// This step counts toward the next trend, so steps in a steady direction gather speed.
+pub fn Journey.follow_trend(edit self, factor: F64) {
+  claim @has_only_routes_of(old self)
+
+  if @routes.size < 2 { return }
+  shares = @shares_after_trend(factor)
+  for at, edit route in @routes {
+    route.past_shares = route.shares
+    route.shares = shares[at]
+  }
 }
 
 pub fn Journey.drop_unused_routes(edit self) {

@@ -10,7 +10,10 @@ import ./town { Demand }
 import ./traffic { Routing, Switch, Traffic }
 
 // Shifting trips among known routes is much cheaper than searching for new ones.
-const sweeps_per_round = 20
+const trends_per_round = 6
+
+// With fewer, a trend is mostly noise, and a few networks in 100,000 don't settle.
+const sweeps_per_trend = 3
 
 pub data Limits {
   tolerance: F64 = 1e-9,  // Traffic has settled when `Gap.worst_share` is no more than this.
@@ -53,7 +56,10 @@ pub fn solve(network: Network, demands: [Demand], routing: Routing, limits: Limi
       return Solution { journeys, flows: traffic.flows, gap, rounds, is_settled }
     }
 
-    for _ in 0..sweeps_per_round { rebalance(edit journeys, edit traffic, edit switch) }
+    for _ in 0..trends_per_round {
+      for _ in 0..sweeps_per_trend { rebalance(edit journeys, edit traffic, edit switch) }
+      follow_trend(edit journeys, edit traffic)
+    }
 
     drop_unused_routes(edit journeys)
     rounds += 1
@@ -119,6 +125,32 @@ fn rebalance(edit journeys: List<Journey>, edit traffic: Traffic, edit switch: S
   claim have_only_routes_of(journeys, old journeys)
 
   for edit journey in journeys { journey.rebalance(edit traffic, edit switch) }
+}
+
+// When two journeys share a road that's sensitive to traffic, each undoes most of the other's
+// shift, and they creep toward a balance over thousands of sweeps. This carries on in the direction
+// that they're creeping, as far as that helps.
+fn follow_trend(edit journeys: List<Journey>, edit traffic: Traffic) {
+  claim have_only_routes_of(journeys, old journeys)
+
+  step = best_step(journeys, traffic)
+  for edit journey in journeys { journey.follow_trend(step.factor) }
+  for link, trips in step.changes { traffic.add(link, trips) }
+}
+
+data Step { factor: F64 = 0, changes: List<F64> = [], progress: F64 = 0 }
+
+// Doubles the step until it stops making more progress.
+fn best_step(journeys: [Journey], traffic: Traffic) -> Step {
+  var best = Step {}, factor = 0.5
+  loop {
+    var changes = List.filled(traffic.flows.size, 0.0)
+    for journey in journeys { journey.preview_trend(factor, edit changes) }
+    progress = traffic.progress_from(changes)
+    if progress <= best.progress { return best }
+    best = Step { factor, changes, progress }
+    factor *= 2
+  }
 }
 
 fn drop_unused_routes(edit journeys: List<Journey>) {

@@ -49,6 +49,15 @@ test "every trip is on a legal route that's as cheap as any, or has none" (
   seed: u32,
   routing: Routing,
 ) {
+  expect_equilibrium(seed, routing)
+}
+
+// These didn't settle in 500 rounds without `follow_trend`, or with fewer sweeps before it.
+test "journeys that undo each other's shifts still settle" {
+  expect_equilibrium(each(1468, 3480, 6638, 7745, 8212, 56307, 57829, 135275), each(Routing.all))
+}
+
+fn expect_equilibrium(seed: Int, routing: Routing) {
   var rng = random.new(seed)
   network = samples.random_network(edit rng)
   demands = samples.random_demands(edit rng, network)

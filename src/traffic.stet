@@ -79,7 +79,21 @@ pub fn Traffic.apply(edit self, switch: Switch, trips: F64) {
   for link in switch.joining { @add(link, trips) }
 }
 
-fn Traffic.add(edit self, link: LinkId, trips: F64) {
+// Returns how much closer to settled the traffic would be if each link's flow changed this much.
+// That's the fall in the area under all the links' cost curves, which is least when it has settled.
+pub fn Traffic.progress_from(self, changes: [F64]) -> F64 {
+  var progress = 0.0
+  for link, trips in changes {
+    if trips == 0 { continue }
+    curve = @curves[link]
+    delay = curve.mean_delay(@flows[link], @flow_with(link, trips))
+    progress -= trips * (curve.minutes + @routing.delay_weight(curve) * delay)
+  }
+
+  progress
+}
+
+pub fn Traffic.add(edit self, link: LinkId, trips: F64) {
   @flows[link] = @flow_with(link, trips)
   @costs[link] = @routing.cost(@curves[link], @flows[link])
 }
