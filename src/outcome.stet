@@ -1,0 +1,74 @@
+// The travel times of a solved network, and how far their total may be from the exact answer.
+import math
+import ./curve { Curve }
+import ./estimate { Estimate }
+import ./network { Network }
+import ./solver { Limits, Solution }
+import ./town { Demand }
+import ./traffic { Routing, Traffic }
+
+pub data Outcome {
+  solution: Solution,
+  times: Traffic,  // Its costs are plain minutes, whatever the routing was.
+  journey_minutes: List<F64>,  // for each journey, the total over its trips
+  total: Estimate,  // With selfish routing, its error also holds for any of the journeys.
+}
+
+pub fn of(network: Network, demands: [Demand], routing: Routing, limits: Limits) -> Outcome {
+  claim solver.accounts_for(result.solution.journeys, network, demands)
+
+  solution = solver.solve(network, demands, routing, limits)
+  times = Traffic.new(network, :selfish, solution.flows)
+  journey_minutes = solution.journeys.map(journey => {
+    journey.routes.sum(route => journey.trips_on(route) * times.cost_of(route.links))
+  })
+
+  value = math.exact_sum(journey_minutes)
+  gap = solution.gap.total + value * rounding_share(network, routing)
+  error = match routing {
+    :selfish =>
+      selfish_error(network, solution.flows, gap, demands.sum(demand => F64(demand.trips)))
+    // The total is what coordinated routing minimizes, and it's convex, so the gap bounds it.
+    :coordinated => gap
+  }
+
+  Outcome { solution, times, journey_minutes, total: Estimate { value, error } }
+}
+
+// Returns the most that rounding can hide of the gap, as a share of the total time. The gap
+// compares two routes' costs, each a sum over at most all the links, and a link's own cost is out
+// by less than 100 roundings. A coordinated cost is up to 11 times the travel time.
+fn rounding_share(network: Network, routing: Routing) -> F64 {
+  cost_per_minute = match routing {
+    :selfish => 1.0
+    :coordinated => 11.0
+  }
+
+  2 * F64(network.links.size + 100) * F64.epsilon() * cost_per_minute
+}
+
+// Returns a bound on how far the total time is from that of the exact equilibrium.
+//
+// The gap alone is no such bound: drivers who save a little by switching can cost the others a lot.
+// Let each link have flow x, and let dx and dt be how its flow and time differ at the equilibrium.
+// 1. Nobody can save at the equilibrium, and only `gap` can be saved here, so sum(dx * dt) <= gap.
+// 2. Pricing each one's routes at the other's times shows that the totals differ by at most
+//    gap + sum(x * |dt|). That holds for any subset of the journeys too.
+// 3. If a link's slope is at most s between the two flows, then dt^2 / s <= dx * dt. So by Cauchy
+//    and Schwarz, sum(x * |dt|) <= sqrt(gap * sum(x^2 * s)).
+fn selfish_error(network: Network, flows: [F64], gap: F64, all_trips: F64) -> F64 {
+  var sensitivity = 0.0
+  for id, link in network.links {
+    if link.curve.delay_at_capacity() == 0 { continue }
+    most_flow = min(flows[id] + most_extra_flow(link.curve, gap), all_trips)
+    sensitivity += flows[id] * flows[id] * link.curve.slope_at(most_flow)
+  }
+
+  gap + gap.sqrt() * sensitivity.sqrt()
+}
+
+// An extra flow of dx adds at least `delay_at(dx)` to the time, and dx * dt can't exceed the gap.
+fn most_extra_flow(curve: Curve, gap: F64) -> F64 {
+  curve.capacity
+    * (gap / (curve.delay_at_capacity() * curve.capacity)).pow(1 / F64(curve.power + 1))
+}

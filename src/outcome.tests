@@ -1,0 +1,80 @@
+import random
+import ./samples { braess, shortcut }
+import ./town
+
+fn total_of(text: Str, routing: Routing, limits: Limits = Limits {}) -> Estimate {
+  described = town.parse(text)
+  of(described.network, described.demands(), routing, limits).total
+}
+
+test "the textbook's totals are within the error, however early the solver stops" {
+  (text, routing, exact) = each(
+    (braess, Routing.selfish, 260_000.0),
+    (braess, Routing.coordinated, 260_000.0),
+    (braess + shortcut, Routing.selfish, 320_000.0),
+    (braess + shortcut, Routing.coordinated, 258_750.0),
+  )
+  early = total_of(text, routing, Limits { max_rounds: each(0..3) })
+  expect early.value.is_near(exact, early.error)
+
+  settled = total_of(text, routing)
+  expect settled.value.is_near(exact, settled.error) and settled.error < 0.5
+}
+
+test "the error covers a total that's much further off than the gap" {
+  // One driver in 1,001 would switch, saving almost nothing, and that speeds up a million others.
+  described = town.parse("""
+    road Shared A -> B minutes 1 capacity 1000 delay 1 power 1
+    road Bypass A -> C minutes 1002.999 capacity 1 delay 0
+    road Last B -> C minutes 1 capacity 1 delay 0
+    trips A -> B 1000000
+    trips A -> C 1000
+    """)
+  early = of(described.network, described.demands(), :selfish, Limits { max_rounds: 0 })
+  exact = 1_000_000 * 1001.999 + 1000 * 1002.999
+  expect (early.total.value - exact).abs() > 100 * early.solution.gap.total
+  expect early.total.value.is_near(exact, early.total.error)
+}
+
+test "an early answer agrees with the settled one, to within their errors" (
+  seed: u32,
+  routing: Routing,
+) {
+  var rng = random.new(seed)
+  network = samples.random_network(edit rng)
+  demands = samples.random_demands(edit rng, network)
+  settled = of(network, demands, routing, Limits {})
+  expect settled.total.error <= 0.001 * settled.total.value + 1e-6
+
+  for max_rounds in 0..3 {
+    early = of(network, demands, routing, Limits { max_rounds })
+    error = early.total.error + settled.total.error
+    expect early.total.value.is_near(settled.total.value, error)
+    if routing == :coordinated { continue }
+    for at, minutes in early.journey_minutes {
+      expect minutes.is_near(settled.journey_minutes[at], error)
+    }
+  }
+}
+
+test "coordinated routing is never worse than selfish" (seed: u32) {
+  var rng = random.new(seed)
+  network = samples.random_network(edit rng)
+  demands = samples.random_demands(edit rng, network)
+  selfish = of(network, demands, :selfish, Limits {}).total
+  expect of(network, demands, :coordinated, Limits {}).total.minus(selfish).sign() != :positive
+}
+
+test "the error is finite for the most extreme roads" (
+  first: Curve,
+  second: Curve,
+  routing: Routing,
+) {
+  var network = Network.new()
+  (from, to) = (network.add_place("A"), network.add_place("B"))
+  for curve in [first, second] { _ = network.add_link("R", from, to, curve) }
+  for trips in [1, Int.max_value()] {
+    total = of(network, [Demand { from, to, trips }], routing, Limits { max_rounds: 5 }).total
+    expect total.value.is_finite() and total.error.is_finite() and total.error >= 0
+  }
+}
