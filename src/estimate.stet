@@ -25,3 +25,20 @@ pub fn Estimate.sign(self) -> Sign {
 
   if @value > @error { :positive } else if @value < -@error { :negative } else { :inconclusive }
 }
+
+// This has two decimal places, or more if it takes more to show that the value exceeds its error.
+Estimate is Shown {
+  fn text(self) -> Text {
+    var places = 2
+    while places < 15 and @rounded(places).sign() != @sign() { places += 1 }
+    shown = @rounded(places)
+    "{shown.value.to_fixed(places).with_commas()} ± {shown.error.to_fixed(places).with_commas()}"
+  }
+}
+
+// The error is rounded up, and also covers the rounding of the value.
+fn Estimate.rounded(self, places: Int) -> Estimate {
+  scale = 10.0.powi(places)
+  units = (@value * scale).round() + 0.0  // Adding zero turns -0 into 0.
+  Estimate { value: units / scale, error: (@error * scale + 0.5).ceil() / scale }
+}

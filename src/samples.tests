@@ -44,10 +44,10 @@ pub fn random_demands(edit rng: random.Rng, network: Network) -> List<Demand> {
 
 // Braess's network, without the shortcut from North to South that makes everyone slower.
 pub const braess = """
-  road NorthBridge Home -> North minutes 0 capacity 100 delay 1 power 1
+  road NorthBridge Home -> North minutes 0 capacity 4000 delay 40 power 1
   road NorthRing North -> Work minutes 45 capacity 4000 delay 0
   road SouthRing Home -> South minutes 45 capacity 4000 delay 0
-  road SouthBridge South -> Work minutes 0 capacity 100 delay 1 power 1
+  road SouthBridge South -> Work minutes 0 capacity 4000 delay 40 power 1
   trips Home -> Work 4000
 
   """

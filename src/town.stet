@@ -33,11 +33,11 @@ fn each_statement(text: Str, handle: fn(Statement) fails Mistake) {
   }
 }
 
-// Returns each pair of places that has any trips, in the order that they were first named.
+// Returns each pair of places that has any trips, with those from the same place together.
 pub fn Town.demands(self) -> List<Demand> {
   claim result.sum(demand => demand.trips) == @total_trips
 
-  @trips.map(((from, to), trips) => Demand { from, to, trips })
+  @trips.map(((from, to), trips) => Demand { from, to, trips }).sorted_by(demand => demand.from)
 }
 
 fn Town.apply(edit self, line: Statement) {
