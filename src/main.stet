@@ -2,14 +2,17 @@
 import cli
 import io
 import system
+import ./network { Network }
 import ./report { Detail }
 import ./solver { Limits }
-import ./study { Scenario }
-import ./town
+import ./study
+import ./town { Town }
 
-// Spreads a town's trips over its roads until nobody can find a faster route.
+// Spreads a town's trips over its roads until nobody can find a faster route, and tests whether
+// a proposed change helps.
 data Options {
   town: cli.File,               // the roads, banned turns and trips
+  proposal: cli.File?,          // changes to test
   routes: Bool,                 // also list the routes in use
   summary: Bool,                // leave out the tables of roads and journeys
   tolerance: Tolerance = 1e-9,  // stop when nobody can save more than this share of their time
@@ -19,7 +22,9 @@ data Options {
 type Tolerance = F64 where 0 <= it < 1, "must be at least 0 and less than 1"
 type Rounds = Int where it >= 0, "can't be negative"
 
-Options is cli.Cli { town as "TOWN", tolerance as "--tolerance SHARE" }
+Options is cli.Cli {
+  town as "TOWN", proposal as "PROPOSAL", tolerance as "--tolerance SHARE"
+}
 
 data Failure { exit_code: u8, message: Text }
 
@@ -35,12 +40,22 @@ fn mistake(file: cli.File, line: town.BadLine) -> Failure {
   Failure { exit_code: mistake_in_file, message: "{file.text()}:{line.number}: {line.message}" }
 }
 
+fn read_town(file: cli.File) -> Town {
+  text = read_file(file)
+  town.parse(text) catch line { fail mistake(file, line) }
+}
+
+fn read_proposal(today: Town, file: cli.File) -> Network {
+  text = read_file(file)
+  today.network_with(text) catch line { fail mistake(file, line) }
+}
+
 fn run(options: Options) {
-  text = read_file(options.town)
-  today = town.parse(text) catch line { fail mistake(options.town, line) }
+  today = read_town(options.town)
+  proposed = if options.proposal is some(file) { read_proposal(today, file) } else { none }
   limits = Limits { tolerance: options.tolerance, max_rounds: options.max_rounds }
   detail = Detail { has_tables: not options.summary, has_routes: options.routes }
-  output = report.write(Scenario.new(today.network, today.demands(), limits), detail)
+  output = report.write(study.run(today.network, proposed, today.demands(), limits), detail)
   io.with_stdout(add => add(output)) catch e {
     fail Failure { exit_code: lost_output, message: "the output is incomplete: {e.text()}" }
   }

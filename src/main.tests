@@ -6,6 +6,10 @@ fn with_town(town: Str, scene: fn()) {
   scenarios.run(main, autostart: false, files: [("town", town)], scene)
 }
 
+fn with_proposal(town: Str, proposal: Str, scene: fn()) {
+  scenarios.run(main, autostart: false, files: [("town", town), ("proposal", proposal)], scene)
+}
+
 // The result of a successful run, with each run of spaces made into one.
 fn lines_of(arguments: Str) -> List<Text> {
   result = run_command(arguments)
@@ -15,17 +19,17 @@ fn lines_of(arguments: Str) -> List<Text> {
 
 test "a town's whole report" with scenarios {
   expected = """
-    Roads (flows in trips, delays in minutes)
-    Road         From   To        Flow  Load  Delay  Ideal flow
-    NorthBridge  Home   North  4,000.0  100%  40.00     2,250.0
-    NorthRing    North  Work       0.0    0%   0.00     1,750.0
-    SouthRing    Home   South      0.0    0%   0.00     1,750.0
-    SouthBridge  South  Work   4,000.0  100%  40.00     2,250.0
-    Shortcut     North  South  4,000.0  100%   0.00       500.0
+    Roads (flow and ideal flow in trips, delay in minutes)
+    Road         From   To        Flow  Load  Delay    Ideal
+    NorthBridge  Home   North  4,000.0  100%  40.00  2,250.0
+    NorthRing    North  Work       0.0    0%   0.00  1,750.0
+    SouthRing    Home   South      0.0    0%   0.00  1,750.0
+    SouthBridge  South  Work   4,000.0  100%  40.00  2,250.0
+    Shortcut     North  South  4,000.0  100%   0.00    500.0
 
     Journeys (average minutes per trip)
-    From  To    Trips   Time  Ideal time
-    Home  Work  4,000  80.00       64.69
+    From  To    Trips   Time  Ideal
+    Home  Work  4,000  80.00  64.69
 
     Routes
     From  To      Trips  Minutes  Roads
@@ -43,6 +47,66 @@ test "a town's whole report" with scenarios {
     """
   with_town(braess + shortcut, () => {
     expect run_command("town --routes") == CommandResult { stdout: expected }
+  })
+}
+
+test "a proposal's whole report" with scenarios {
+  expected = """
+    Roads (flow and ideal flow in trips, delay in minutes)
+                                  Flow     Flow    Load   Load   Delay  Delay    Ideal    Ideal
+    Road         From   To      before    after  before  after  before  after   before    after
+    NorthBridge  Home   North  2,000.0  4,000.0     50%   100%   20.00  40.00  2,000.0  2,250.0
+    NorthRing    North  Work   2,000.0      0.0     50%     0%    0.00   0.00  2,000.0  1,750.0
+    SouthRing    Home   South  2,000.0      0.0     50%     0%    0.00   0.00  2,000.0  1,750.0
+    SouthBridge  South  Work   2,000.0  4,000.0     50%   100%   20.00  40.00  2,000.0  2,250.0
+    Shortcut     North  South        -  4,000.0       -   100%       -   0.00        -    500.0
+
+    Journeys (average minutes per trip)
+                         Time   Time   Ideal  Ideal
+    From  To    Trips  before  after  before  after
+    Home  Work  4,000   65.00  80.00   65.00  64.69
+
+    Every trip has a route.
+
+    Totals (times in minutes)
+                                                 before              after
+    Trips with a route                            4,000              4,000
+    Trips with no route                               0                  0
+    Total travel time                 260,000.00 ± 0.04  320,000.00 ± 0.08
+    With ideal routing                260,000.00 ± 0.01  258,750.00 ± 0.01
+    Lost to selfish routing  inconclusive (0.00 ± 0.04)   61,250.00 ± 0.08
+
+    """
+  with_proposal(braess, shortcut, () => {
+    expect run_command("town proposal") == CommandResult { stdout: expected }
+  })
+}
+
+test "routes and stranded trips are listed for before and after" with scenarios {
+  town = braess + "trips Home -> Farm 7\ntrips North -> Work 5"
+  with_proposal(town, "road Lane Home -> Farm minutes 3 capacity 900\nclose NorthRing", () => {
+    lines = lines_of("town proposal --summary --routes")
+    start = lines.find("Routes after the change") else panic("no routes are listed")
+    expect lines[0] == "Routes before the change"
+    expect lines[start + 2..start + 10] == [
+      "Home Work 4,000.0 85.00 SouthRing > SouthBridge",
+      "Home Farm 7.0 3.00 Lane",
+      "",
+      "Trips with no possible route",
+      "Trips Trips",
+      "From To before after",
+      "Home Farm 7 0",
+      "North Work 0 5",
+    ]
+  })
+}
+
+test "a mistake in a proposal names that file" with scenarios {
+  with_proposal(braess, "open Shortcut", () => {
+    expect run_command("town proposal") == CommandResult {
+      exit_code: 1,
+      stderr: "traffic: proposal:1: there's no road \"Shortcut\" before this line\n",
+    }
   })
 }
 

@@ -1,45 +1,74 @@
-// Writes the results as text, in sections with a blank line between them.
+// Writes the results as text, in sections with a blank line between them. With a proposal, each
+// measure has two columns, for before and after.
 import unicode { Align }
 import ./estimate { Estimate }
 import ./network { LinkId, Network, PlaceId }
 import ./outcome { Outcome }
-import ./study { Scenario }
+import ./study { Scenario, Study }
 
 pub data Detail {
   has_tables: Bool = true,  // every road and every journey
   has_routes: Bool = false,
 }
 
-pub fn write(scenario: Scenario, detail: Detail) -> Text {
+pub fn write(results: Study, detail: Detail) -> Text {
+  scenarios = results.scenarios
   var sections = List<Text>()
-  if detail.has_tables { sections += [roads(scenario), journeys(scenario)] }
-  if detail.has_routes { sections.push(routes(scenario)) }
-  sections += [stranded_trips(scenario), totals(scenario)]
-  sections += warnings(scenario)
+  if detail.has_tables { sections += [roads(scenarios), journeys(scenarios)] }
+  if detail.has_routes {
+    for at, scenario in scenarios { sections.push(routes(scenario, when(scenarios, at))) }
+  }
+
+  sections += [stranded_trips(scenarios), totals(scenarios)]
+  for at, scenario in scenarios {
+    sections += warnings("traffic{when(scenarios, at)}", scenario.selfish)
+    sections += warnings("ideal routing{when(scenarios, at)}", scenario.ideal)
+  }
+
   sections.join("\n")
+}
+
+const stages: List<Text> = ["before", "after"]
+
+// Returns the words to add to a phrase, if any are needed, to say which scenario it's about.
+fn when(scenarios: [Scenario], at: Size) -> Text {
+  if scenarios.size == 1 { "" } else { " {stages[at]} the change" }
+}
+
+// Returns the heading rows for some fixed columns, and then each measure in each scenario.
+fn headings(scenarios: [Scenario], fixed: [Text], measures: [Text]) -> List<List<Text>> {
+  if scenarios.size == 1 { return [fixed + measures] }
+  [
+    List.filled(fixed.size, "") + measures.flat_map(measure => List.filled(stages.size, measure)),
+    fixed + measures.flat_map(_ => stages),
+  ]
 }
 
 table RoadColumn | heading: Text {
   flow           | "Flow"
   load           | "Load"
   delay          | "Delay"
-  ideal_flow     | "Ideal flow"
+  ideal_flow     | "Ideal"
 }
 
-fn roads(scenario: Scenario) -> Text {
-  var rows: List<List<Text>> = [
-    ["Road", "From", "To"] + RoadColumn.all.map(column => column.heading),
-  ]
-  for id, link in scenario.network.links {
-    names: List<Text> = [link.road] + place_names(scenario.network, link.from, link.to)
-    rows.push(names + RoadColumn.all.map(column => road_cell(scenario, id, column)))
+fn roads(scenarios: [Scenario]) -> Text {
+  network = scenarios[scenarios.size - 1].network  // A proposal can only add to the links.
+  var rows =
+    headings(scenarios, ["Road", "From", "To"], RoadColumn.all.map(column => column.heading))
+  for id, link in network.links {
+    var row: List<Text> = [link.road] + place_names(network, link.from, link.to)
+    for column in RoadColumn.all {
+      row += scenarios.map(scenario => road_cell(scenario, id, column))
+    }
+
+    rows.push(row)
   }
 
-  section("Roads (flows in trips, delays in minutes)", rows, name_columns: 3)
+  section("Roads (flow and ideal flow in trips, delay in minutes)", rows, name_columns: 3)
 }
 
 fn road_cell(scenario: Scenario, id: LinkId, column: RoadColumn) -> Text {
-  link = scenario.network.links[id]
+  link = scenario.network.links.get(id) else return "-"  // It isn't built yet.
   if not link.is_open {
     return if column == :flow { "closed" } else { "-" }
   }
@@ -53,15 +82,14 @@ fn road_cell(scenario: Scenario, id: LinkId, column: RoadColumn) -> Text {
   }
 }
 
-fn journeys(scenario: Scenario) -> Text {
-  var rows: List<List<Text>> = [["From", "To", "Trips", "Time", "Ideal time"]]
-  for at, demand in scenario.demands {
+fn journeys(scenarios: [Scenario]) -> Text {
+  var rows = headings(scenarios, ["From", "To", "Trips"], ["Time", "Ideal"])
+  for at, demand in scenarios[0].demands {
     rows.push(
-      place_names(scenario.network, demand.from, demand.to) + [
-        demand.trips.with_commas(),
-        journey_cell(scenario.selfish, at),
-        journey_cell(scenario.ideal, at),
-      ]
+      place_names(scenarios[0].network, demand.from, demand.to)
+        + [demand.trips.with_commas()]
+        + scenarios.map(scenario => journey_cell(scenario.selfish, at))
+        + scenarios.map(scenario => journey_cell(scenario.ideal, at))
     )
   }
 
@@ -74,7 +102,7 @@ fn journey_cell(outcome: Outcome, at: Size) -> Text {
   number(outcome.journey_minutes[at] / F64(journey.demand.trips), 2)
 }
 
-fn routes(scenario: Scenario) -> Text {
+fn routes(scenario: Scenario, stage: Str) -> Text {
   var rows: List<List<Text>> = [["From", "To", "Trips", "Minutes", "Roads"]]
   for journey in scenario.selfish.solution.journeys {
     for route in journey.routes.sorted_by(route => -route.shares) {
@@ -89,18 +117,21 @@ fn routes(scenario: Scenario) -> Text {
     }
   }
 
-  "Routes\n" + unicode.format_table(rows, [:left, :left, :right, :right, :left])
+  "Routes{stage}\n" + unicode.format_table(rows, [:left, :left, :right, :right, :left])
 }
 
-fn stranded_trips(scenario: Scenario) -> Text {
-  var rows: List<List<Text>> = [["From", "To", "Trips"]]
-  for at, demand in scenario.demands {
-    if not scenario.is_stranded(at) { continue }
-    rows.push(place_names(scenario.network, demand.from, demand.to) + [demand.trips.with_commas()])
+fn stranded_trips(scenarios: [Scenario]) -> Text {
+  var rows = List<List<Text>>()
+  for at, demand in scenarios[0].demands {
+    if not scenarios.any(scenario => scenario.is_stranded(at)) { continue }
+    counts = scenarios.map(scenario => if scenario.is_stranded(at) { demand.trips } else { 0 })
+    names = place_names(scenarios[0].network, demand.from, demand.to)
+    rows.push(names + counts.map(count => count.with_commas()))
   }
 
-  if rows.size == 1 { return "Every trip has a route.\n" }
-  section("Trips with no possible route", rows, name_columns: 2)
+  if rows.is_empty() { return "Every trip has a route.\n" }
+  top = headings(scenarios, ["From", "To"], ["Trips"])
+  section("Trips with no possible route", top + rows, name_columns: 2)
 }
 
 table TotalRow | heading: Text {
@@ -111,9 +142,13 @@ table TotalRow | heading: Text {
   lost         | "Lost to selfish routing"
 }
 
-fn totals(scenario: Scenario) -> Text {
+fn totals(scenarios: [Scenario]) -> Text {
   var rows = List<List<Text>>()
-  for row in TotalRow.all { rows.push([row.heading, total_cell(scenario, row)]) }
+  if scenarios.size > 1 { rows.push([""] + stages) }
+  for row in TotalRow.all {
+    rows.push([row.heading] + scenarios.map(scenario => total_cell(scenario, row)))
+  }
+
   section("Totals (times in minutes)", rows, name_columns: 1)
 }
 
@@ -131,19 +166,11 @@ fn difference(estimate: Estimate) -> Text {
   if estimate.sign() == :inconclusive { "inconclusive ({estimate})" } else { "{estimate}" }
 }
 
-fn warnings(scenario: Scenario) -> List<Text> {
-  [warning("traffic", scenario.selfish), warning("ideal routing", scenario.ideal)].filter_map(
-    text => text
-  )
-}
-
-fn warning(subject: Str, outcome: Outcome) -> Text? {
-  if outcome.solution.is_settled { return none }
-  """
-    Warning: {subject} hadn't settled after {outcome.solution.rounds.with_noun("round", "rounds")}.
-    The errors shown allow for that. A larger --max-rounds may narrow them.
-
-    """
+fn warnings(subject: Str, outcome: Outcome) -> List<Text> {
+  if outcome.solution.is_settled { return [] }
+  rounds = outcome.solution.rounds.with_noun("round", "rounds")
+  advice = "The errors shown allow for that. A larger --max-rounds may narrow them."
+  ["Warning: {subject} hadn't settled after {rounds}.\n{advice}\n"]
 }
 
 // The first columns hold names, and the rest hold numbers.

@@ -1,10 +1,22 @@
-// Solves a town with selfish and with ideal routing.
+// Solves a town with selfish and with ideal routing, before and after a proposed change.
 import parallel
 import ./estimate { Estimate }
 import ./network { Network }
 import ./outcome { Outcome }
 import ./solver { Limits, accounts_for }
 import ./town { Demand }
+
+// `scenarios` has today's network, and then the proposed one if there is one.
+pub data Study { scenarios: List<Scenario> }
+
+pub fn run(today: Network, proposed: Network?, demands: [Demand], limits: Limits) -> Study {
+  changed = proposed else return Study { scenarios: [Scenario.new(today, demands, limits)] }
+  (before, after) = parallel.both_complete(
+    () => Scenario.new(today, demands, limits),
+    () => Scenario.new(changed, demands, limits),
+  )
+  Study { scenarios: [before, after] }
+}
 
 pub type Scenario {
   pub readonly network: Network,
@@ -16,7 +28,7 @@ pub type Scenario {
   claim accounts_for(@selfish.solution.journeys, @network, @demands)
   claim accounts_for(@ideal.solution.journeys, @network, @demands)
 
-pub fn Scenario.new(network: Network, demands: [Demand], limits: Limits) -> Scenario {
+fn Scenario.new(network: Network, demands: [Demand], limits: Limits) -> Scenario {
   claim identical(result.network, network) and result.demands == demands
 
   (selfish, ideal) = parallel.both_complete(

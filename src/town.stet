@@ -23,6 +23,20 @@ pub fn parse(text: Str) -> Town {
   town
 }
 
+// Returns the network as it would be after a proposal's changes.
+pub fn Town.network_with(self, proposal: Str) -> Network {
+  var proposed = copy self
+  each_statement(proposal, line => {
+    if line is :trips(..) {
+      fail Mistake { message: "a proposal can't add trips, since it's judged on the same ones" }
+    }
+
+    proposed.apply(line)
+  })
+
+  proposed.network
+}
+
 fn each_statement(text: Str, handle: fn(Statement) fails Mistake) {
   for index, line in text.trim_prefix("\u{feff}").lines() {
     {

@@ -63,3 +63,12 @@ test "a line that doesn't fit the town is refused, with its number" {
   expect mistake_in("trips A -> B 9223372036854775807\ntrips B -> A 1")
     == "4: the trips add up to more than 9223372036854775807"
 }
+
+test "a proposal changes the town's roads, and keeps their ids and its bans" {
+  today = parse(streets + "ban High onto Low at Market")
+  links = today.network_with("road New Quay -> Farm minutes 1 capacity 9\nclose Low").links
+  expect links.map(link => (link.road, link.is_open))
+    == [("High", true), ("High", true), ("Low", false), ("New", true)]
+  expect links[0].banned_next == [2]
+  expect today.network_with("\ntrips Mill -> Quay 1") fails BadLine { number: 2, .. }
+}
