@@ -76,6 +76,9 @@ test "a proposal's whole report" with scenarios {
     With ideal routing                260,000.00 ± 0.01  258,750.00 ± 0.01
     Lost to selfish routing  inconclusive (0.00 ± 0.04)   61,250.00 ± 0.08
 
+    Verdict: WORSE
+      Total travel time rises by 60,000.00 ± 0.11 minutes (23.08%).
+
     """
   with_proposal(braess, shortcut, () => {
     expect run_command("town proposal") == CommandResult { stdout: expected }
@@ -99,6 +102,50 @@ test "routes and stranded trips are listed for before and after" with scenarios 
       "North Work 0 5",
     ]
   })
+}
+
+fn expect_ending(town: Str, proposal: Str, ending: [Text]) {
+  with_proposal(town, proposal, () => {
+    expect lines_of("town proposal").last_items(ending.size) == ending
+  })
+}
+
+test "a change that helps" with scenarios {
+  expect_ending(braess + shortcut, "close Shortcut", [
+    "Verdict: BETTER",
+    "Total travel time falls by 60,000.00 ± 0.11 minutes (18.75%).",
+  ])
+}
+
+test "a change that's smaller than the error" with scenarios {
+  expect_ending(braess, "change NorthRing minutes 44.99999", [
+    "Verdict: INCONCLUSIVE",
+    "The change of -0.02 ± 0.07 minutes is within the solver's error: inconclusive.",
+  ])
+}
+
+test "a change that cuts everyone off" with scenarios {
+  expect_ending(braess, "close NorthRing\nclose SouthRing", [
+    "Verdict: CUTS OFF 4,000 trips that had a route",
+  ])
+}
+
+test "a change that cuts some trips off and connects others" with scenarios {
+  town = braess + shortcut + "trips North -> South 1\ntrips Farm -> Home 2"
+  expect_ending(town, "close Shortcut\nroad Lane Farm -> Home minutes 1 capacity 9", [
+    "Verdict: CUTS OFF 1 trip that had a route",
+    "It connects 2 trips that had none.",
+    "For the 4,000 trips with a route either way:",
+    "Total travel time falls by 60,000.00 ± 0.11 minutes (18.75%).",
+  ])
+}
+
+test "a change that connects trips, and slows the others" with scenarios {
+  expect_ending(braess + "trips North -> South 1", shortcut, [
+    "Verdict: CONNECTS 1 trip that had no route",
+    "For the 4,000 trips with a route either way:",
+    "Total travel time rises by 60,000.00 ± 0.11 minutes (23.08%).",
+  ])
 }
 
 test "a mistake in a proposal names that file" with scenarios {

@@ -1,6 +1,7 @@
 // Writes the results as text, in sections with a blank line between them. With a proposal, each
 // measure has two columns, for before and after.
 import unicode { Align }
+import ./effect { Effect }
 import ./estimate { Estimate }
 import ./network { LinkId, Network, PlaceId }
 import ./outcome { Outcome }
@@ -25,6 +26,7 @@ pub fn write(results: Study, detail: Detail) -> Text {
     sections += warnings("ideal routing{when(scenarios, at)}", scenario.ideal)
   }
 
+  if results.effect is some(overall) { sections.push("Verdict: {judgment(overall)}") }
   sections.join("\n")
 }
 
@@ -172,6 +174,47 @@ fn warnings(subject: Str, outcome: Outcome) -> List<Text> {
   advice = "The errors shown allow for that. A larger --max-rounds may narrow them."
   ["Warning: {subject} hadn't settled after {rounds}.\n{advice}\n"]
 }
+
+fn judgment(effect: Effect) -> Text {
+  verdict = effect.verdict()
+  headline = match verdict {
+    :cuts_off => "CUTS OFF {trips(effect.cut_off_trips)} that had a route"
+    :connects => "CONNECTS {trips(effect.connected_trips)} that had no route"
+    :better => "BETTER"
+    :worse => "WORSE"
+    :inconclusive => "INCONCLUSIVE"
+  }
+
+  var text = "{headline}\n"
+  if verdict == :cuts_off and effect.connected_trips > 0 {
+    text.add("  It connects {trips(effect.connected_trips)} that had none.\n")
+  }
+
+  if verdict is :cuts_off | :connects {
+    if effect.compared_trips == 0 { return text }
+    text.add("  For the {trips(effect.compared_trips)} with a route either way:\n")
+  }
+
+  text + "  {time_change(effect)}\n"
+}
+
+fn time_change(effect: Effect) -> Text {
+  change = effect.change()
+  size = Estimate { ..change, value: change.value.abs() }
+  share = if effect.before.value > 0 {
+    " ({number(100 * size.value / effect.before.value, 2)}%)"
+  } else {
+    ""
+  }
+
+  match change.sign() {
+    :negative => "Total travel time falls by {size} minutes{share}."
+    :positive => "Total travel time rises by {size} minutes{share}."
+    :inconclusive => "The change of {change} minutes is within the solver's error: inconclusive."
+  }
+}
+
+fn trips(count: Int) -> Text { count.with_noun("trip", "trips") }
 
 // The first columns hold names, and the rest hold numbers.
 fn section(title: Str, rows: [List<Text>], name_columns: Size) -> Text {

@@ -1,5 +1,6 @@
 // Solves a town with selfish and with ideal routing, before and after a proposed change.
 import parallel
+import ./effect { Effect }
 import ./estimate { Estimate }
 import ./network { Network }
 import ./outcome { Outcome }
@@ -7,7 +8,7 @@ import ./solver { Limits, accounts_for }
 import ./town { Demand }
 
 // `scenarios` has today's network, and then the proposed one if there is one.
-pub data Study { scenarios: List<Scenario> }
+pub data Study { scenarios: List<Scenario>, effect: Effect? = none }
 
 pub fn run(today: Network, proposed: Network?, demands: [Demand], limits: Limits) -> Study {
   changed = proposed else return Study { scenarios: [Scenario.new(today, demands, limits)] }
@@ -15,7 +16,8 @@ pub fn run(today: Network, proposed: Network?, demands: [Demand], limits: Limits
     () => Scenario.new(today, demands, limits),
     () => Scenario.new(changed, demands, limits),
   )
-  Study { scenarios: [before, after] }
+  overall = effect.between(before.selfish, after.selfish)
+  Study { scenarios: [before, after], effect: overall }
 }
 
 pub type Scenario {

@@ -1,0 +1,86 @@
+// What a change does to the town's travel, and the verdict on it.
+import math
+import ./estimate { Estimate }
+import ./journey { Journey }
+import ./outcome { Outcome }
+
+// Times are compared only for the trips that have a route both before and after. Otherwise cutting
+// people off would look like a saving, and connecting them like a loss.
+pub data Effect {
+  cut_off_trips: Int,
+  connected_trips: Int,
+  compared_trips: Int,
+  before: Estimate,  // the total minutes of the compared trips
+  after: Estimate,
+}
+
+pub type Verdict = cuts_off | connects | better | worse | inconclusive
+
+// Both outcomes have to be of selfish routing, for the same demands.
+pub fn between(before: Outcome, after: Outcome) -> Effect {
+  require before.solution.journeys.size == after.solution.journeys.size
+  spec earlier = before.solution.journeys
+  spec later = after.solution.journeys
+
+  // No trip that loses its route is overlooked.
+  claim result.cut_off_trips == range_list(0, later.size).sum(at => lost(earlier[at], later[at]))
+
+  // The comparison carries the whole of each solution's error.
+  claim identical(result.before.error, before.total.error)
+  claim identical(result.after.error, after.total.error)
+
+  var cut_off_trips = 0, connected_trips = 0, compared_trips = 0
+  var minutes_before = math.ExactSum.new(), minutes_after = math.ExactSum.new()
+  for at, journey in before.solution.journeys {
+    trips = journey.demand.trips
+    match (journey.is_stranded(), after.solution.journeys[at].is_stranded()) {
+      (true, true) => {}
+      (true, false) => connected_trips += trips
+      (false, true) => cut_off_trips += trips
+      (false, false) => {
+        compared_trips += trips
+        minutes_before.add(before.journey_minutes[at])
+        minutes_after.add(after.journey_minutes[at])
+      }
+    }
+  }
+
+  Effect {
+    cut_off_trips,
+    connected_trips,
+    compared_trips,
+    before: Estimate { value: minutes_before.value(), error: before.total.error },
+    after: Estimate { value: minutes_after.value(), error: after.total.error },
+  }
+}
+
+spec fn lost(before: Journey, after: Journey) -> Int {
+  if after.routes.is_empty() and not before.routes.is_empty() { before.demand.trips } else { 0 }
+}
+
+pub fn Effect.change(self) -> Estimate { @after.minus(@before) }
+
+pub fn Effect.verdict(self) -> Verdict {
+  spec rise = @after.value - @before.value
+  spec error = @after.error + @before.error
+  spec has_same_trips = @cut_off_trips <= 0 and @connected_trips <= 0
+
+  // However much time it saves the rest, a change that cuts trips off is reported as that.
+  claim (result == :cuts_off) == (@cut_off_trips > 0)
+
+  // A change that's no larger than the error is never called better or worse.
+  claim (result == :inconclusive) == (has_same_trips and not rise.abs() > error)
+
+  // One that's larger is always called one or the other.
+  claim if has_same_trips and error >= 0 {
+    (result == :worse) == (rise > error) and (result == :better) == (rise < -error)
+  }
+
+  if @cut_off_trips > 0 { return :cuts_off }
+  if @connected_trips > 0 { return :connects }
+  match @change().sign() {
+    :negative => :better
+    :positive => :worse
+    :inconclusive => :inconclusive
+  }
+}
