@@ -76,6 +76,10 @@ test "a proposal's whole report" with scenarios {
     With ideal routing                260,000.00 ± 0.01  258,750.00 ± 0.01
     Lost to selfish routing  inconclusive (0.00 ± 0.04)   61,250.00 ± 0.08
 
+    Each added road, with the rest of the proposal in place
+    Shortcut: WORSE
+      Total travel time rises by 60,000.00 ± 0.11 minutes (23.08%).
+
     Verdict: WORSE
       Total travel time rises by 60,000.00 ± 0.11 minutes (23.08%).
 
@@ -148,6 +152,31 @@ test "a change that connects trips, and slows the others" with scenarios {
   ])
 }
 
+test "a harmful road is flagged inside a proposal that helps" with scenarios {
+  town = braess + "road Slow A -> B minutes 60 capacity 1 delay 0\ntrips A -> B 4000"
+  expect_ending(town, shortcut + "road Fast A -> B minutes 10 capacity 1 delay 0", [
+    "Each added road, with the rest of the proposal in place",
+    "Shortcut: WORSE",
+    "Total travel time rises by 60,000.00 ± 0.12 minutes (20.00%).",
+    "Fast: BETTER",
+    "Total travel time falls by 200,000.00 ± 0.18 minutes (35.71%).",
+    "",
+    "Verdict: BETTER",
+    "Total travel time falls by 140,000.00 ± 0.13 minutes (28.00%).",
+  ])
+}
+
+test "a warning names each solution that didn't settle" with scenarios {
+  with_proposal(braess, shortcut, () => {
+    expect lines_of("town proposal --max-rounds 0").filter(line => line.starts_with("Warning")) == [
+      "Warning: traffic before the change hadn't settled when the rounds ran out.",
+      "Warning: ideal routing before the change hadn't settled when the rounds ran out.",
+      "Warning: ideal routing after the change hadn't settled when the rounds ran out.",
+      "Warning: traffic without Shortcut hadn't settled when the rounds ran out.",
+    ]
+  })
+}
+
 test "a mistake in a proposal names that file" with scenarios {
   with_proposal(braess, "open Shortcut", () => {
     expect run_command("town proposal") == CommandResult {
@@ -193,7 +222,7 @@ test "trips with no route are listed with their exact count, even in a summary" 
 
 test "a run that stops early warns, unless that's within the tolerance" with scenarios {
   with_town(braess, () => {
-    warning = "Warning: traffic hadn't settled after 0 rounds."
+    warning = "Warning: traffic hadn't settled when the rounds ran out."
     expect lines_of("town --max-rounds 0").has(warning)
     expect not lines_of("town --max-rounds 0 --tolerance 0.5").has(warning)
     expect not lines_of("town").any(line => line.starts_with("Warning"))

@@ -5,7 +5,7 @@ import ./effect { Effect }
 import ./estimate { Estimate }
 import ./network { LinkId, Network, PlaceId }
 import ./outcome { Outcome }
-import ./study { Scenario, Study }
+import ./study { Addition, Scenario, Study }
 
 pub data Detail {
   has_tables: Bool = true,  // every road and every journey
@@ -21,11 +21,8 @@ pub fn write(results: Study, detail: Detail) -> Text {
   }
 
   sections += [stranded_trips(scenarios), totals(scenarios)]
-  for at, scenario in scenarios {
-    sections += warnings("traffic{when(scenarios, at)}", scenario.selfish)
-    sections += warnings("ideal routing{when(scenarios, at)}", scenario.ideal)
-  }
-
+  if warning(results) is some(text) { sections.push(text) }
+  if not results.additions.is_empty() { sections.push(additions(results.additions)) }
   if results.effect is some(overall) { sections.push("Verdict: {judgment(overall)}") }
   sections.join("\n")
 }
@@ -168,11 +165,26 @@ fn difference(estimate: Estimate) -> Text {
   if estimate.sign() == :inconclusive { "inconclusive ({estimate})" } else { "{estimate}" }
 }
 
-fn warnings(subject: Str, outcome: Outcome) -> List<Text> {
-  if outcome.solution.is_settled { return [] }
-  rounds = outcome.solution.rounds.with_noun("round", "rounds")
-  advice = "The errors shown allow for that. A larger --max-rounds may narrow them."
-  ["Warning: {subject} hadn't settled after {rounds}.\n{advice}\n"]
+fn warning(results: Study) -> Text? {
+  var unsettled = List<Text>()
+  for at, scenario in results.scenarios {
+    stage = when(results.scenarios, at)
+    if not scenario.selfish.solution.is_settled { unsettled.push("traffic{stage}") }
+    if not scenario.ideal.solution.is_settled { unsettled.push("ideal routing{stage}") }
+  }
+
+  for addition in results.additions {
+    if not addition.is_settled { unsettled.push("traffic without {addition.road}") }
+  }
+
+  if unsettled.is_empty() { return none }
+  unsettled.map(subject => "Warning: {subject} hadn't settled when the rounds ran out.\n").join("")
+    + "The errors that are shown allow for that. A larger --max-rounds may narrow them.\n"
+}
+
+fn additions(added: [Addition]) -> Text {
+  "Each added road, with the rest of the proposal in place\n"
+    + added.map(addition => "{addition.road}: {judgment(addition.effect)}").join("")
 }
 
 fn judgment(effect: Effect) -> Text {

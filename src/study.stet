@@ -2,13 +2,20 @@
 import parallel
 import ./effect { Effect }
 import ./estimate { Estimate }
-import ./network { Network }
+import ./network { LinkId, Network }
 import ./outcome { Outcome }
 import ./solver { Limits, accounts_for }
 import ./town { Demand }
 
 // `scenarios` has today's network, and then the proposed one if there is one.
-pub data Study { scenarios: List<Scenario>, effect: Effect? = none }
+pub data Study { scenarios: List<Scenario>, effect: Effect? = none, additions: List<Addition> = [] }
+
+// A road that the proposal builds or reopens, and what it does to the rest of the proposal.
+pub data Addition {
+  road: Text,
+  effect: Effect,
+  is_settled: Bool,  // whether the traffic settled without it
+}
 
 pub fn run(today: Network, proposed: Network?, demands: [Demand], limits: Limits) -> Study {
   changed = proposed else return Study { scenarios: [Scenario.new(today, demands, limits)] }
@@ -17,7 +24,34 @@ pub fn run(today: Network, proposed: Network?, demands: [Demand], limits: Limits
     () => Scenario.new(changed, demands, limits),
   )
   overall = effect.between(before.selfish, after.selfish)
-  Study { scenarios: [before, after], effect: overall }
+  additions = parallel.map(added_roads(today, changed).entry_list(), added => {
+    judge_addition(after, added.key, added.value, limits)
+  })
+
+  Study { scenarios: [before, after], effect: overall, additions }
+}
+
+// Returns, by road, the links that are open only after the change.
+fn added_roads(before: Network, after: Network) -> Map<Text, List<LinkId>> {
+  var roads = Map<Text, List<LinkId>>()
+  for id, link in after.links {
+    was_open = id < before.links.size and before.links[id].is_open
+    if link.is_open and not was_open { roads.get_or_insert(link.road, []).push(id) }
+  }
+
+  roads
+}
+
+// A harmful road can hide in a proposal that helps overall, so each is taken out in turn.
+fn judge_addition(proposal: Scenario, road: Str, links: [LinkId], limits: Limits) -> Addition {
+  var network = copy proposal.network
+  for link in links { network.set_open(link, false) }
+  without = outcome.of(network, proposal.demands, :selfish, limits)
+  Addition {
+    road,
+    effect: effect.between(without, proposal.selfish),
+    is_settled: without.solution.is_settled,
+  }
 }
 
 pub type Scenario {

@@ -1,0 +1,28 @@
+import ./effect { Verdict }
+import ./samples { braess, shortcut }
+import ./town
+
+fn verdicts(text: Str, proposal: Str) -> List<(Text, Verdict)> {
+  today = town.parse(text)
+  results = run(today.network, today.network_with(proposal), today.demands(), Limits {})
+  results.additions.map(addition => (addition.road, addition.effect.verdict()))
+}
+
+test "a road that's reopened, or opened the other way, is an addition" {
+  two_way = shortcut.replace("->", "<->")
+  closure = each("close Shortcut", "close Shortcut from North")
+  expect verdicts(braess + two_way + closure, "open Shortcut") == [("Shortcut", :worse)]
+}
+
+test "a road that was open already, or that ends up closed, isn't an addition" {
+  expect verdicts(braess, "close NorthRing\nopen NorthRing\nchange SouthRing capacity 5") == []
+  expect verdicts(braess, shortcut + "close Shortcut") == []
+}
+
+test "two roads that only do harm together are both flagged" {
+  halves = """
+    road Up North -> Middle minutes 0 capacity 9
+    road Down Middle -> South minutes 0 capacity 9
+    """
+  expect verdicts(braess, halves) == [("Up", :worse), ("Down", :worse)]
+}
