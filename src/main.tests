@@ -144,9 +144,17 @@ test "a change that cuts some trips off and connects others" with scenarios {
   ])
 }
 
+test "a change that connects trips, and leaves the others alone" with scenarios {
+  expect_ending(braess + "trips Farm -> Home 2", "road Lane Farm -> Home minutes 1 capacity 9", [
+    "Verdict: CONNECTS 2 trips that had no route",
+    "For the 4,000 trips with a route either way:",
+    "The change of 0.00 ± 0.07 minutes is within the solver's error: inconclusive.",
+  ])
+}
+
 test "a change that connects trips, and slows the others" with scenarios {
   expect_ending(braess + "trips North -> South 1", shortcut, [
-    "Verdict: CONNECTS 1 trip that had no route",
+    "Verdict: CONNECTS 1 trip that had no route, but WORSE for the rest",
     "For the 4,000 trips with a route either way:",
     "Total travel time rises by 60,000.00 ± 0.11 minutes (23.08%).",
   ])

@@ -197,7 +197,8 @@ fn judgment(effect: Effect) -> Text {
     :inconclusive => "INCONCLUSIVE"
   }
 
-  var text = "{headline}\n"
+  slows_others = verdict == :connects and effect.change().sign() == :positive
+  var text = if slows_others { "{headline}, but WORSE for the rest\n" } else { "{headline}\n" }
   if verdict == :cuts_off and effect.connected_trips > 0 {
     text.add("  It connects {trips(effect.connected_trips)} that had none.\n")
   }
