@@ -29,6 +29,26 @@ echo 'close Low' >> town
 expect_exit 1 "$PROGRAM" town
 expect_text err 'town:3:'
 
+examples=$(dirname "$0")/../examples
+expect_exit 0 "$PROGRAM" "$examples/braess.town" "$examples/shortcut.proposal" --summary
+expect_text out 'Verdict: WORSE'
+
+expect_exit 0 "$PROGRAM" "$examples/millford.town" "$examples/new-bridge.proposal" --routes
+expect_text out 'Island  Market      37     37'
+expect_text out 'New Bridge: BETTER'
+expect_text out 'Park Drive: INCONCLUSIVE'
+
+# The most trips that can be counted, on the worst roads that can be described.
+cat > town <<END
+road One A -> B minutes 1000000 capacity 1 delay 1000000 power 10
+road Two A -> B minutes 0 capacity 1 delay 1000000 power 10
+trips A -> B 9223372036854775807
+END
+echo 'close Two' > proposal
+expect_exit 0 "$PROGRAM" town proposal --routes
+expect_text out '9,223,372,036,854,775,807'
+expect_text out 'Verdict: WORSE'
+
 expect_exit 2 "$PROGRAM" missing
 expect_text err 'no such file or folder'
 

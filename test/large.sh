@@ -1,0 +1,52 @@
+#!/bin/sh
+# Runs $PROGRAM on a large, crowded town: 900 junctions, 1,740 two-way roads and 9,900 journeys.
+set -eu
+
+# Road Ex_y runs east from junction Jx_y, and Sx_y runs south.
+awk 'function road(name, x, y, to_x, to_y, is_main) {
+    printf "road %s%d_%d J%d_%d <-> J%d_%d minutes %.2f capacity %d\n", name, x, y, x, y, to_x, to_y,
+      (is_main ? 0.4 : 0.6) + (x * 37 + to_y * 61) % 70 / 100, is_main ? 1800 : 600
+  }
+  BEGIN {
+    for (y = 0; y < 30; y++) for (x = 0; x < 30; x++) {
+      if (x < 29) road("E", x, y, x + 1, y, y % 5 == 0)
+      if (y < 29) road("S", x, y, x, y + 1, x % 5 == 0)
+      if (x < 29 && y < 29 && (x + y) % 4 == 0) printf "ban E%d_%d onto S%d_%d at J%d_%d\n", x, y, x, y, x, y
+      if (x % 3 == 1 && y % 3 == 1) zones[count++] = "J" x "_" y
+    }
+    for (a = 0; a < count; a++) for (b = 0; b < count; b++) {
+      if (a != b) print "trips", zones[a], "->", zones[b], 1 + (a * 7 + b * 13) % 20
+    }
+    print "close E14_15"
+    print "trips Island -> J1_1 1234"
+  }' > town
+echo 'road Tunnel J5_5 <-> J25_25 minutes 8 capacity 3000' > proposal
+
+"$PROGRAM" town proposal --routes > out
+
+fail() { echo "$1"; tail -n 20 out; exit 1; }
+grep -q '^Verdict: BETTER$' out || fail "the tunnel should help"
+grep -q '^Island  *J1_1  *1,234  *1,234$' out || fail "the island's trips should be listed"
+if grep -q '^Warning' out; then fail "the traffic should settle"; fi
+
+# Reads the printed routes, and checks them against the town's own lines.
+awk 'FNR == NR {
+    if ($1 == "ban") banned[$2, $4] = 1
+    if ($1 == "close") closed[$2] = 1
+    if ($1 == "trips" && $2 != "Island") journeys++
+    next
+  }
+  /^Routes/ { stage = $2; next }
+  /^$/ { stage = "" }
+  stage != "" && $1 != "From" {
+    for (i = 5; i <= NF; i += 2) {
+      if ($i in closed || ($i, $(i + 2)) in banned) { print "illegal: " $0; bad = 1 }
+    }
+    if (!((stage, $1, $2) in minutes)) { minutes[stage, $1, $2] = $4; routed++ }
+    # Equal times may be rounded to either side of a hundredth.
+    if (($4 - minutes[stage, $1, $2]) ^ 2 > 0.011 ^ 2) { print "unequal: " $0; bad = 1 }
+  }
+  END {
+    if (routed != 2 * journeys) { print routed " journeys have routes"; bad = 1 }
+    exit bad
+  }' town out || fail "the routes are wrong"
