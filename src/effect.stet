@@ -22,8 +22,10 @@ pub fn between(before: Outcome, after: Outcome) -> Effect {
   spec earlier = before.solution.journeys
   spec later = after.solution.journeys
 
-  // No trip that loses its route is overlooked.
+  // The trips that lose or gain a route are counted exactly.
   claim result.cut_off_trips == range_list(0, later.size).sum(at => lost(earlier[at], later[at]))
+  claim result.connected_trips
+    == range_list(0, later.size).sum(at => gained(earlier[at], later[at]))
 
   // The comparison carries the whole of each solution's error.
   claim identical(result.before.error, before.total.error)
@@ -56,6 +58,10 @@ pub fn between(before: Outcome, after: Outcome) -> Effect {
 
 spec fn lost(before: Journey, after: Journey) -> Int {
   if after.routes.is_empty() and not before.routes.is_empty() { before.demand.trips } else { 0 }
+}
+
+spec fn gained(before: Journey, after: Journey) -> Int {
+  if before.routes.is_empty() and not after.routes.is_empty() { before.demand.trips } else { 0 }
 }
 
 pub fn Effect.change(self) -> Estimate { @after.minus(@before) }
