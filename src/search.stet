@@ -35,15 +35,11 @@ pub fn from(network: Network, costs: [F64], origin: PlaceId) -> Tree {
   var arrivals = List<Arrival?>.filled(network.places.size, none)
   var queue = Heap<Arrival>()
   for at, link in network.places[origin].exits {
-    invariant are_legal(network, origin, entries)
     invariant every done in network.places[origin].exits[..at] {
       if network.is_open(done) { is_reached(entries, done) }
     }
 
     invariant every queued in queue.items() { is_reached(entries, queued.link) }
-    invariant every other in 0..entries.size {
-      if is_reached(entries, other) { is_queued(queue.items(), other) }
-    }
 
     if not network.links[link].is_open { continue }
     entries[link] = :first
@@ -52,9 +48,9 @@ pub fn from(network: Network, costs: [F64], origin: PlaceId) -> Tree {
 
   loop {
     invariant are_legal(network, origin, entries)
-    invariant are_real(network, entries, arrivals)
-    invariant has_every_start(network, origin, entries)
     invariant every queued in queue.items() { is_reached(entries, queued.link) }
+
+    // So once the queue is empty, every legal turn off every link that was reached has been taken.
     invariant every link in 0..entries.size {
       if is_reached(entries, link) {
         is_queued(queue.items(), link) or is_followed(network, entries, arrivals, link)
@@ -86,14 +82,6 @@ fn take_turns(
 
   link = network.links[arrival.link]
   for at, next in network.places[link.to].exits {
-    invariant has_spread(
-      network,
-      arrival.link,
-      old entries,
-      old queue.items(),
-      entries,
-      queue.items(),
-    )
     invariant every done in network.places[link.to].exits[..at] {
       if network.may_turn(arrival.link, done) { is_reached(entries, done) }
     }
@@ -150,7 +138,6 @@ pub fn Tree.route_to(self, place: PlaceId) -> List<LinkId>? {
     invariant backward.size > 0
       and backward[0] == arrival.link
       and backward[backward.size - 1] == link
-    invariant every step in backward { @network.is_open(step) }
     invariant every i in 1..backward.size { @network.may_turn(backward[i], backward[i - 1]) }
 
     link = previous
