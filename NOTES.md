@@ -7,7 +7,12 @@
   total, and connecting new ones raises it. So only trips with a route both before and after are
   compared, the others are counted separately, and a change that cuts off any trip never "helps".
 - **Which addition is to blame when a proposal has several?** Each is judged with the rest of the
-  proposal in place, by solving the proposal again without it.
+  proposal in place, by solving the proposal again without it. Two roads that duplicate each other
+  can both be inconclusive, while the proposal as a whole is worse. A widened road or a lifted ban
+  only counts toward the whole.
+- **Which changes can be inconclusive?** The changes in total travel time: the proposal's, each
+  added road's, and the gap to ideal routing. Single roads and journeys are shown before and after,
+  with no error and no verdict.
 
 ## Rules that must always hold
 1. No route uses a closed road or a banned turn.
@@ -18,3 +23,14 @@
 5. A change smaller than that error is reported as inconclusive, never as better or worse.
 6. An addition that makes total travel worse is flagged, and a change that cuts trips off is never
    said to help.
+
+## Other rules
+- Trips are whole numbers, and lines for the same two places add up. A pair with no trips isn't shown.
+- A place that no road touches is no mistake. Its trips are listed as having no route.
+- A trip that starts and ends at the same place counts as having a route, and takes no time.
+- Routes may pass through any place, including a neighborhood.
+- Lines take effect in order, so a road has to come before a line that names it.
+- Names are matched exactly, including their case. Each road has its own name, and joins two
+  different places.
+- `ban A onto A at P` bans a U-turn.
+- Where several ways of dividing the trips are equally quick, the report shows one of them.
