@@ -14,7 +14,13 @@ pub data Effect {
   after: Estimate,
 }
 
-pub type Verdict = cuts_off | connects | better | worse | inconclusive
+pub type Verdict =
+  | cuts_off
+  | connects
+  | connects_but_worse  // for the trips that already had a route
+  | better
+  | worse
+  | inconclusive
 
 // Both outcomes have to be of selfish routing, for the same demands.
 pub fn between(before: Outcome, after: Outcome) -> Effect {
@@ -82,9 +88,20 @@ pub fn Effect.verdict(self) -> Verdict {
     (result == :worse) == (rise > error) and (result == :better) == (rise < -error)
   }
 
+  // One that connects trips, and cuts none off, is reported as that.
+  claim (result is :connects | :connects_but_worse)
+    == (@connected_trips > 0 and @cut_off_trips <= 0)
+
+  // Connecting trips never hides that the rest lose time, and they're only said to if they do.
+  claim (result is :worse | :connects_but_worse) == (@cut_off_trips <= 0 and rise > error)
+
   if @cut_off_trips > 0 { return :cuts_off }
-  if @connected_trips > 0 { return :connects }
-  match @change().sign() {
+  sign = @change().sign()
+  if @connected_trips > 0 {
+    return if sign == :positive { :connects_but_worse } else { :connects }
+  }
+
+  match sign {
     :negative => :better
     :positive => :worse
     :inconclusive => :inconclusive

@@ -59,3 +59,21 @@ test "the time of newly connected trips doesn't count against a road" {
 test "trips that never had a route don't hide the verdict" {
   expect effect_of(braess + farm, shortcut).verdict() == :worse
 }
+
+test "connecting trips is worse for the rest only if they lose more than the error" {
+  (minutes, verdict) = each(
+    (90.0, Verdict.connects),
+    (100.0, Verdict.connects),
+    (105.0, Verdict.connects),
+    (105.5, Verdict.connects_but_worse),
+  )
+  effect = Effect {
+    cut_off_trips: 0,
+    connected_trips: 1,
+    compared_trips: 10,
+    before: Estimate { value: 100, error: 2 },
+    after: Estimate { value: minutes, error: 3 },
+  }
+
+  expect effect.verdict() == verdict
+}

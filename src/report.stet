@@ -189,21 +189,22 @@ fn additions(added: [Addition]) -> Text {
 
 fn judgment(effect: Effect) -> Text {
   verdict = effect.verdict()
+  connection = "CONNECTS {trips(effect.connected_trips)} that had no route"
   headline = match verdict {
     :cuts_off => "CUTS OFF {trips(effect.cut_off_trips)} that had a route"
-    :connects => "CONNECTS {trips(effect.connected_trips)} that had no route"
+    :connects => connection
+    :connects_but_worse => "{connection}, but WORSE for the rest"
     :better => "BETTER"
     :worse => "WORSE"
     :inconclusive => "INCONCLUSIVE"
   }
 
-  slows_others = verdict == :connects and effect.change().sign() == :positive
-  var text = if slows_others { "{headline}, but WORSE for the rest\n" } else { "{headline}\n" }
+  var text = "{headline}\n"
   if verdict == :cuts_off and effect.connected_trips > 0 {
     text.add("  It connects {trips(effect.connected_trips)} that had none.\n")
   }
 
-  if verdict is :cuts_off | :connects {
+  if verdict is :cuts_off | :connects | :connects_but_worse {
     if effect.compared_trips == 0 { return text }
     text.add("  For the {trips(effect.compared_trips)} with a route either way:\n")
   }
