@@ -22,24 +22,46 @@ pub type Verdict =
   | worse
   | inconclusive
 
+pub spec fn Effect.is_between(self, before: Outcome, after: Outcome) -> Bool {
+  (earlier, later) = (before.solution.journeys, after.solution.journeys)
+  if earlier.size != later.size { return false }
+  journeys = range_list(0, later.size)
+  compared = journeys.filter(at => has_both_routes(earlier[at], later[at]))
+
+  // The trips that lose, gain or keep a route are counted exactly.
+  @cut_off_trips == journeys.sum(at => lost(earlier[at], later[at]))
+    and @connected_trips == journeys.sum(at => gained(earlier[at], later[at]))
+    and @compared_trips == journeys.sum(at => kept(earlier[at], later[at]))
+    and is_total_of(@before, before, compared)
+    and is_total_of(@after, after, compared)
+}
+
+// The total is the sum of just these journeys' minutes, with the whole of the outcome's error.
+spec fn is_total_of(total: Estimate, outcome: Outcome, journeys: [Int]) -> Bool {
+  minutes = journeys.map(at => outcome.journey_minutes.get(at) else 0)
+  minutes.size <= 1 << 48  // No list in code is longer.
+    and identical(total.value, math.exact_sum(minutes))
+    and identical(total.error, outcome.total.error)
+}
+
 // Both outcomes have to be of selfish routing, for the same demands.
 pub fn between(before: Outcome, after: Outcome) -> Effect {
   require before.solution.journeys.size == after.solution.journeys.size
-  spec earlier = before.solution.journeys
-  spec later = after.solution.journeys
-
-  // The trips that lose or gain a route are counted exactly.
-  claim result.cut_off_trips == range_list(0, later.size).sum(at => lost(earlier[at], later[at]))
-  claim result.connected_trips
-    == range_list(0, later.size).sum(at => gained(earlier[at], later[at]))
-
-  // The comparison carries the whole of each solution's error.
-  claim identical(result.before.error, before.total.error)
-  claim identical(result.after.error, after.total.error)
+  claim result.is_between(before, after)
 
   var cut_off_trips = 0, connected_trips = 0, compared_trips = 0
-  var minutes_before = math.ExactSum.new(), minutes_after = math.ExactSum.new()
+  var minutes_before = List<F64>(), minutes_after = List<F64>()
   for at, journey in before.solution.journeys {
+    spec compared = range_list(0, at).filter(
+      done => has_both_routes(before.solution.journeys[done], after.solution.journeys[done])
+    )
+
+    invariant identical(
+      minutes_before,
+      compared.map(done => before.journey_minutes.get(done) else 0),
+    )
+    invariant identical(minutes_after, compared.map(done => after.journey_minutes.get(done) else 0))
+
     trips = journey.demand.trips
     match (journey.is_stranded(), after.solution.journeys[at].is_stranded()) {
       (true, true) => {}
@@ -47,8 +69,8 @@ pub fn between(before: Outcome, after: Outcome) -> Effect {
       (false, true) => cut_off_trips += trips
       (false, false) => {
         compared_trips += trips
-        minutes_before.add(before.journey_minutes[at])
-        minutes_after.add(after.journey_minutes[at])
+        minutes_before.push(before.journey_minutes[at])
+        minutes_after.push(after.journey_minutes[at])
       }
     }
   }
@@ -57,8 +79,8 @@ pub fn between(before: Outcome, after: Outcome) -> Effect {
     cut_off_trips,
     connected_trips,
     compared_trips,
-    before: Estimate { value: minutes_before.value(), error: before.total.error },
-    after: Estimate { value: minutes_after.value(), error: after.total.error },
+    before: Estimate { value: math.exact_sum(minutes_before), error: before.total.error },
+    after: Estimate { value: math.exact_sum(minutes_after), error: after.total.error },
   }
 }
 
@@ -68,6 +90,14 @@ spec fn lost(before: Journey, after: Journey) -> Int {
 
 spec fn gained(before: Journey, after: Journey) -> Int {
   if before.routes.is_empty() and not after.routes.is_empty() { before.demand.trips } else { 0 }
+}
+
+spec fn kept(before: Journey, after: Journey) -> Int {
+  if has_both_routes(before, after) { before.demand.trips } else { 0 }
+}
+
+spec fn has_both_routes(before: Journey, after: Journey) -> Bool {
+  not before.routes.is_empty() and not after.routes.is_empty()
 }
 
 pub fn Effect.change(self) -> Estimate { @after.minus(@before) }
