@@ -2,7 +2,7 @@
 import parallel
 import ./effect { Effect }
 import ./estimate { Estimate }
-import ./network { LinkId, Network }
+import ./network { Link, LinkId, Network }
 import ./outcome { Outcome }
 import ./solver { Limits, accounts_for }
 import ./town { Demand }
@@ -18,40 +18,100 @@ pub data Addition {
 }
 
 pub fn run(today: Network, proposed: Network?, demands: [Demand], limits: Limits) -> Study {
+  // The scenarios are today's network and then any proposed one, with the same trips.
+  claim result.scenarios.size == if proposed is none { 1 } else { 2 }
+  claim result.scenarios[0].is_of(today, demands, limits)
+  claim if proposed is some(network) { result.scenarios[1].is_of(network, demands, limits) }
+
+  // A proposal is always judged, by selfish routing, and from before to after.
+  claim if proposed is none {
+    result.effect is none and result.additions.is_empty()
+  } else {
+    result.effect is some(whole)
+      and whole.is_between(result.scenarios[0].selfish, result.scenarios[1].selfish)
+  }
+
+  // Every added road is judged once, and no other road is.
+  claim if proposed is some(network) {
+    are_added_roads(result.additions.map(addition => addition.road), today, network)
+  }
+
+  // Each is judged from the proposal with just that road taken out, to the whole proposal.
+  claim if proposed is some(network) {
+    every addition in result.additions {
+      addition.is_between(
+        outcome.of(without_road(today, network, addition.road), demands, :selfish, limits),
+        result.scenarios[1].selfish,
+      )
+    }
+  }
+
   changed = proposed else return Study { scenarios: [Scenario.new(today, demands, limits)] }
   (before, after) = parallel.both_complete(
     () => Scenario.new(today, demands, limits),
     () => Scenario.new(changed, demands, limits),
   )
   overall = effect.between(before.selfish, after.selfish)
-  additions = parallel.map(added_roads(today, changed).entry_list(), added => {
-    judge_addition(after, added.key, added.value, limits)
+
+  // A harmful road can hide in a proposal that helps overall, so each is taken out in turn.
+  additions = parallel.map(added_roads(today, changed), road => {
+    without = outcome.of(without_road(today, changed, road), demands, :selfish, limits)
+    Addition {
+      road,
+      effect: effect.between(without, after.selfish),
+      is_settled: without.solution.is_settled,
+    }
   })
 
   Study { scenarios: [before, after], effect: overall, additions }
 }
 
-// Returns, by road, the links that are open only after the change.
-fn added_roads(before: Network, after: Network) -> Map<Text, List<LinkId>> {
-  var roads = Map<Text, List<LinkId>>()
+spec fn Addition.is_between(self, without: Outcome, whole: Outcome) -> Bool {
+  @effect.is_between(without, whole) and @is_settled == without.solution.is_settled
+}
+
+// Whether this link is part of the road, and is open only after the change.
+spec fn is_added(before: Network, after: Network, road: Text, link: Int) -> Bool {
+  after.is_open(link) and not before.is_open(link) and after.links[link].road == road
+}
+
+spec fn are_added_roads(roads: [Text], before: Network, after: Network) -> Bool {
+  (every road: Text {
+    roads.has(road) == any link in 0..after.links.size { is_added(before, after, road, link) }
+  }) and every at, road in roads { not roads[..at].has(road) }
+}
+
+fn added_roads(before: Network, after: Network) -> List<Text> {
+  claim are_added_roads(result, before, after)
+
+  var roads = List<Text>()
   for id, link in after.links {
-    was_open = id < before.links.size and before.links[id].is_open
-    if link.is_open and not was_open { roads.get_or_insert(link.road, []).push(id) }
+    if link.is_open and not was_open(before, id) { roads.push_unique(link.road) }
   }
 
   roads
 }
 
-// A harmful road can hide in a proposal that helps overall, so each is taken out in turn.
-fn judge_addition(proposal: Scenario, road: Str, links: [LinkId], limits: Limits) -> Addition {
-  var network = copy proposal.network
-  for link in links { network.set_open(link, false) }
-  without = outcome.of(network, proposal.demands, :selfish, limits)
-  Addition {
-    road,
-    effect: effect.between(without, proposal.selfish),
-    is_settled: without.solution.is_settled,
+// Returns the changed network, except that the road is no more open than it was before.
+fn without_road(before: Network, after: Network, road: Text) -> Network {
+  claim result.places == after.places and result.links.size == after.links.size
+  claim every id, link in after.links {
+    identical(result.links[id], Link {
+      ..link,
+      is_open: link.is_open and not is_added(before, after, road, id),
+    })
   }
+
+  var network = copy after
+  for id, link in after.links {
+    if link.road == road and not was_open(before, id) { network.set_open(id, false) }
+  }
+
+  network
+}
+
+fn was_open(before: Network, link: LinkId) -> Bool {
+  link < before.links.size and before.links[link].is_open
 }
 
 pub type Scenario {
@@ -64,8 +124,15 @@ pub type Scenario {
   claim accounts_for(@selfish.solution.journeys, @network, @demands)
   claim accounts_for(@ideal.solution.journeys, @network, @demands)
 
+spec fn Scenario.is_of(self, network: Network, demands: [Demand], limits: Limits) -> Bool {
+  identical(@network, network)
+    and @demands == demands
+    and identical(@selfish, outcome.of(network, @demands, :selfish, limits))
+    and identical(@ideal, outcome.of(network, @demands, :coordinated, limits))
+}
+
 fn Scenario.new(network: Network, demands: [Demand], limits: Limits) -> Scenario {
-  claim identical(result.network, network) and result.demands == demands
+  claim result.is_of(network, demands, limits)
 
   (selfish, ideal) = parallel.both_complete(
     () => outcome.of(network, demands, :selfish, limits),

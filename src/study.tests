@@ -26,3 +26,8 @@ test "two roads that only do harm together are both flagged" {
     """
   expect verdicts(braess, halves) == [("Up", :worse), ("Down", :worse)]
 }
+
+test "a direction that was open already stays open while its road is judged" {
+  one_way = shortcut.replace("->", "<->") + "close Shortcut from North\ntrips South -> North 1"
+  expect verdicts(braess + one_way, "open Shortcut") == [("Shortcut", :worse)]
+}
