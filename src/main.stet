@@ -51,6 +51,25 @@ fn read_proposal(today: Town, file: cli.File) -> Network {
 }
 
 fn run(options: Options) {
+  // What's studied is the town and the proposal that were read, with the limits that were given.
+  claim before study.run(network, _, demands, _) {
+    last read_town returned described
+      and identical(network, described.network)
+      and demands == described.demands()
+  }
+
+  claim before study.run(_, changed, _, _) {
+    if changed is some(network) {
+      last read_proposal returned described and identical(network, described)
+    } else {
+      options.proposal is none
+    }
+  }
+
+  claim before study.run(_, _, _, given) {
+    given.tolerance == options.tolerance and given.max_rounds == options.max_rounds
+  }
+
   today = read_town(options.town)
   proposed = if options.proposal is some(file) { read_proposal(today, file) } else { none }
   limits = Limits { tolerance: options.tolerance, max_rounds: options.max_rounds }
