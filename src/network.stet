@@ -28,6 +28,8 @@ pub type Network { pub readonly places: List<Place>, pub readonly links: List<Li
     every exit in place.exits { exit < @links.size and @links[exit].from == id }
   }
 
+  claim every link in @links { link.to < @places.size }
+
 pub fn Network.new() -> Network { Network { places: [], links: [] } }
 
 pub fn Network.add_place(edit self, name: Str) -> PlaceId {
@@ -54,6 +56,10 @@ pub fn Network.ban_turn(edit self, link: LinkId, next: LinkId) {
 
 pub fn Network.allow_turn(edit self, link: LinkId, next: LinkId) {
   @links[link].banned_next.retain(banned => banned != next)
+}
+
+pub spec fn Network.is_named(self, place: Int, name: Str) -> Bool {
+  0 <= place < @places.size and @places[place].name == name
 }
 
 pub spec fn Network.is_open(self, link: Int) -> Bool {

@@ -15,6 +15,23 @@ pub type Town {
 }
   claim @total_trips == @trips.values().sum()
 
+  // A name finds the one place that has it, or all the links of the road that has it.
+  claim every name, id in @places { @network.is_named(id, name) }
+  claim every id, place in @network.places { @places.get(place.name) == id }
+  claim every name, ids in @roads {
+    every id in ids { id < @network.links.size and @network.links[id].road == name }
+  }
+  claim every id, link in @network.links { @roads.get(link.road) is some(ids) and ids.has(id) }
+
+  // A road leads to a place in only one way, and from it in only one.
+  claim every id, link in @network.links {
+    every other_id, other in @network.links {
+      if other.road == link.road and other_id != id {
+        other.from != link.from and other.to != link.to
+      }
+    }
+  }
+
 pub data BadLine { number: Int, message: Text }
 
 pub fn parse(text: Str) -> Town {
@@ -117,6 +134,8 @@ fn Town.add_trips(edit self, from: Str, to: Str, count: Trips) {
 
 // Adds the place if it's new.
 fn Town.place_named(edit self, name: Str) -> PlaceId {
+  claim @network.is_named(result, name)
+
   if @places.get(name) is some(known) { return known }
   place = @network.add_place(name)
   @places[name] = place
@@ -128,6 +147,10 @@ fn Town.road_named(self, name: Str) -> [LinkId] {
 }
 
 fn Town.links_of(self, stretch: Stretch) -> List<LinkId> {
+  claim if succeeds {
+    every link: LinkId { result.has(link) == is_in_stretch(@network, link, stretch) }
+  }
+
   if stretch.from is some(place) { return [@link_from(stretch.road, place)] }
   copy @road_named(stretch.road)
 }
@@ -143,5 +166,27 @@ fn Town.link_to(self, road: Str, place: Str) -> LinkId {
 }
 
 fn Town.links_of_turn(self, turn: Turn) -> (LinkId, LinkId) {
+  claim if succeeds {
+    every link: LinkId {
+      every next: LinkId {
+        is_turn(@network, link, next, turn) == (result == (link, next))
+      }
+    }
+  }
+
   (@link_to(turn.road, turn.at), @link_from(turn.onto, turn.at))
+}
+
+spec fn is_in_stretch(network: Network, id: Int, stretch: Stretch) -> Bool {
+  link = network.links.get(id) else return false
+  link.road == stretch.road
+    and if stretch.from is some(place) { network.is_named(link.from, place) }
+}
+
+spec fn is_turn(network: Network, id: Int, next_id: Int, turn: Turn) -> Bool {
+  (some(link), some(next)) = (network.links.get(id), network.links.get(next_id)) else return false
+  link.road == turn.road
+    and next.road == turn.onto
+    and network.is_named(link.to, turn.at)
+    and network.is_named(next.from, turn.at)
 }
