@@ -41,11 +41,15 @@ fn mistake(file: cli.File, line: town.BadLine) -> Failure {
 }
 
 fn read_town(file: cli.File) -> Town {
+  claim if succeeds { result.is_as_described() }
+
   text = read_file(file)
   town.parse(text) catch line { fail mistake(file, line) }
 }
 
 fn read_proposal(today: Town, file: cli.File) -> Network {
+  proved require today.is_as_described()
+
   text = read_file(file)
   today.network_with(text) catch line { fail mistake(file, line) }
 }

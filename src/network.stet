@@ -29,6 +29,9 @@ pub type Network { pub readonly places: List<Place>, pub readonly links: List<Li
   }
 
   claim every link in @links { link.to < @places.size }
+  claim every link in @links {
+    every next in link.banned_next { next < @links.size }
+  }
 
 pub fn Network.new() -> Network { Network { places: [], links: [] } }
 
@@ -51,6 +54,8 @@ pub fn Network.set_curve(edit self, link: LinkId, curve: Curve) { @links[link].c
 pub fn Network.set_open(edit self, link: LinkId, is_open: Bool) { @links[link].is_open = is_open }
 
 pub fn Network.ban_turn(edit self, link: LinkId, next: LinkId) {
+  require next < @links.size
+
   @links[link].banned_next.push_unique(next)
 }
 
@@ -61,6 +66,8 @@ pub fn Network.allow_turn(edit self, link: LinkId, next: LinkId) {
 pub spec fn Network.is_named(self, place: Int, name: Str) -> Bool {
   0 <= place < @places.size and @places[place].name == name
 }
+
+pub spec fn Network.name_of(self, place: Int) -> Text { @places.get(place)?.name else "" }
 
 pub spec fn Network.is_open(self, link: Int) -> Bool {
   0 <= link < @links.size and @links[link].is_open

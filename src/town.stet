@@ -1,6 +1,7 @@
 // A town: its network and the trips that people make, built up a line at a time.
 import ./curve { Curve }
-import ./network { LinkId, Network, PlaceId }
+import ./meaning { Way, way_of }
+import ./network { Link, LinkId, Network, PlaceId }
 import ./statement { Mistake, Road, Settings, Statement, Stretch, Trips, Turn }
 
 // All the trips from one place to another.
@@ -12,6 +13,7 @@ pub type Town {
   trips: Map<(PlaceId, PlaceId), Trips> = Map(),
   places: Map<Text, PlaceId> = Map(),
   roads: Map<Text, List<LinkId>> = Map(),
+  pub readonly lines: ProofOnly<List<Statement>> = proof_only([]),  // all that it was built from
 }
   claim @total_trips == @trips.values().sum()
 
@@ -35,29 +37,63 @@ pub type Town {
 pub data BadLine { number: Int, message: Text }
 
 pub fn parse(text: Str) -> Town {
+  claim if succeeds {
+    identical(result.lines, meaning.statements(lines_of(text))) and result.is_as_described()
+  }
+
   var town = Town {}
-  each_statement(text, line => town.apply(line))
+  town.apply_all(text, is_proposal: false)
   town
 }
 
 // Returns the network as it would be after a proposal's changes.
 pub fn Town.network_with(self, proposal: Str) -> Network {
+  proved require @is_as_described()
+  claim if succeeds {
+    meaning.describe(@lines + meaning.statements(lines_of(proposal)), result)
+  }
+
   var proposed = copy self
-  each_statement(proposal, line => {
-    if line is :trips(..) {
-      fail Mistake { message: "a proposal can't add trips, since it's judged on the same ones" }
-    }
-
-    proposed.apply(line)
-  })
-
+  proposed.apply_all(proposal, is_proposal: true)
   proposed.network
 }
 
-fn each_statement(text: Str, handle: fn(Statement) fails Mistake) {
-  for index, line in text.trim_prefix("\u{feff}").lines() {
+pub spec fn Town.is_as_described(self) -> Bool {
+  meaning.describe(@lines, @network) and @names_only_its_roads()
+}
+
+// So a new road starts out open, and with no bans.
+spec fn Town.names_only_its_roads(self) -> Bool {
+  (every way: Way {
+    if meaning.is_closed(@lines, way) { @roads.has(way.road) }
+  })
+    and every way: Way {
+      every next: Way {
+        if meaning.is_banned(@lines, way, next) { @roads.has(way.road) and @roads.has(next.road) }
+      }
+    }
+}
+
+fn lines_of(text: Str) -> List<Str> { text.trim_prefix("\u{feff}").lines() }
+
+fn Town.apply_all(edit self, text: Str, is_proposal: Bool) {
+  proved require @is_as_described()
+  claim if succeeds {
+    identical(@lines, old @lines + meaning.statements(lines_of(text))) and @is_as_described()
+  }
+
+  lines = lines_of(text)
+  for index, line in lines {
+    invariant identical(@lines, old @lines + meaning.statements(lines[..index]))
+    invariant @is_as_described()
+
     {
-      if statement.parse(line) is some(parsed) { handle(parsed) }
+      parsed = statement.parse(line) else continue
+      if is_proposal and parsed is :trips(..) {
+        fail Mistake { message: "a proposal can't add trips, since it's judged on the same ones" }
+      }
+
+      @apply(parsed)
     } catch mistake {
       fail BadLine { number: index + 1, message: mistake.message }
     }
@@ -72,13 +108,21 @@ pub fn Town.demands(self) -> List<Demand> {
 }
 
 fn Town.apply(edit self, line: Statement) {
+  proved require @is_as_described()
+  claim if succeeds { identical(@lines, old @lines + [line]) }
+  claim if succeeds { meaning.has_roads_of(@lines, @network) }
+  claim if succeeds { meaning.has_closures_of(@lines, @network) }
+  claim if succeeds { meaning.has_bans_of(@lines, @network) }
+  claim if succeeds { @names_only_its_roads() }
+
+  @lines = proof_only(@lines + [line])
   match line {
     :road(road) => @add_road(road)
     :change(stretch, settings) => for link in @links_of(stretch) {
       @network.set_curve(link, changed(@network.links[link].curve, settings))
     }
-    :close(stretch) => for link in @links_of(stretch) { @network.set_open(link, false) }
-    :open(stretch) => for link in @links_of(stretch) { @network.set_open(link, true) }
+    :close(stretch) => @set_open(stretch, false)
+    :open(stretch) => @set_open(stretch, true)
     :ban(turn) => {
       (link, next) = @links_of_turn(turn)
       @network.ban_turn(link, next)
@@ -88,6 +132,25 @@ fn Town.apply(edit self, line: Statement) {
       @network.allow_turn(link, next)
     }
     :trips(from, to, count) => @add_trips(from, to, count)
+  }
+}
+
+fn Town.set_open(edit self, stretch: Stretch, is_open: Bool) {
+  claim @network.places == old @network.places and @network.links.size == old @network.links.size
+  claim if succeeds {
+    every id, link in old @network.links {
+      is_named = meaning.is_in_stretch(way_of(old @network, link), stretch)
+      identical(@network.links[id], if is_named { Link { ..link, is_open } } else { link })
+    }
+  }
+
+  links = @links_of(stretch)
+  for at, link in links {
+    invariant every id, was in old @network.links {
+      @network.links[id].is_open == if links[..at].has(id) { is_open } else { was.is_open }
+    }
+
+    @network.set_open(link, is_open)
   }
 }
 
@@ -148,7 +211,9 @@ fn Town.road_named(self, name: Str) -> [LinkId] {
 
 fn Town.links_of(self, stretch: Stretch) -> List<LinkId> {
   claim if succeeds {
-    every link: LinkId { result.has(link) == is_in_stretch(@network, link, stretch) }
+    every id, link in @network.links {
+      result.has(id) == meaning.is_in_stretch(way_of(@network, link), stretch)
+    }
   }
 
   if stretch.from is some(place) { return [@link_from(stretch.road, place)] }
@@ -167,26 +232,13 @@ fn Town.link_to(self, road: Str, place: Str) -> LinkId {
 
 fn Town.links_of_turn(self, turn: Turn) -> (LinkId, LinkId) {
   claim if succeeds {
-    every link: LinkId {
-      every next: LinkId {
-        is_turn(@network, link, next, turn) == (result == (link, next))
+    every id, link in @network.links {
+      every next_id, next in @network.links {
+        (result == (id, next_id))
+          == meaning.is_turn(way_of(@network, link), way_of(@network, next), turn)
       }
     }
   }
 
   (@link_to(turn.road, turn.at), @link_from(turn.onto, turn.at))
-}
-
-spec fn is_in_stretch(network: Network, id: Int, stretch: Stretch) -> Bool {
-  link = network.links.get(id) else return false
-  link.road == stretch.road
-    and if stretch.from is some(place) { network.is_named(link.from, place) }
-}
-
-spec fn is_turn(network: Network, id: Int, next_id: Int, turn: Turn) -> Bool {
-  (some(link), some(next)) = (network.links.get(id), network.links.get(next_id)) else return false
-  link.road == turn.road
-    and next.road == turn.onto
-    and network.is_named(link.to, turn.at)
-    and network.is_named(next.from, turn.at)
 }
