@@ -1,7 +1,9 @@
 // What the lines of a file mean, in the planner's names. The claims in town.stet compare the town
 // that's built with this, so it mustn't share any code with that.
-import ./network { Link, Network }
+import ./network { Link, LinkId, Network }
 import ./statement { Statement, Stretch, Turn }
+
+part proofs/meaning
 
 // The lines that say something, in order.
 pub spec fn statements(lines: [Str]) -> [Statement] {
@@ -13,7 +15,47 @@ pub spec fn statements(lines: [Str]) -> [Statement] {
 // The network has just the roads that these lines build, and just their closures and bans. This
 // leaves out each road's minutes, capacity, delay and power.
 pub spec fn describe(lines: [Statement], network: Network) -> Bool {
-  has_roads_of(lines, network) and has_closures_of(lines, network) and has_bans_of(lines, network)
+  has_distinct_names(network)
+    and has_roads_of(lines, network)
+    and has_closures_of(lines, network)
+    and has_bans_of(lines, network)
+}
+
+// No route uses a road that a line closed, unless a later line opened it.
+pub proof fn closures_are_obeyed(lines: [Statement], network: Network, at: Size, link: LinkId) {
+  require describe(lines, network), at < lines.size, network.is_open(link)
+
+  spec way = way_of(network, network.links[link])
+  claim if lines[at] is :close(closed) and is_in_stretch(way, closed) {
+    any later in lines[at..] { later is :open(opened) and is_in_stretch(way, opened) }
+  }
+
+  stays_closed(lines, at, way)
+}
+
+// No route takes a turn that a line banned, unless a later line allowed it.
+pub proof fn bans_are_obeyed(
+  lines: [Statement],
+  network: Network,
+  at: Size,
+  link: LinkId,
+  next: LinkId,
+) {
+  require describe(lines, network), at < lines.size, network.may_turn(link, next)
+
+  spec way = way_of(network, network.links[link])
+  spec onto = way_of(network, network.links[next])
+  claim if lines[at] is :ban(banned) and is_turn(way, onto, banned) {
+    any later in lines[at..] { later is :allow(allowed) and is_turn(way, onto, allowed) }
+  }
+
+  stays_banned(lines, at, way, onto)
+}
+
+spec fn has_distinct_names(network: Network) -> Bool {
+  every id, place in network.places {
+    every other in 0..id { not network.is_named(other, place.name) }
+  }
 }
 
 pub spec fn has_roads_of(lines: [Statement], network: Network) -> Bool {
