@@ -69,6 +69,10 @@ pub spec fn Network.is_named(self, place: Int, name: Str) -> Bool {
 
 pub spec fn Network.name_of(self, place: Int) -> Text { @places.get(place)?.name else "" }
 
+pub spec fn Network.has_places_of(self, earlier: Network) -> Bool {
+  every id, place in earlier.places { @is_named(id, place.name) }
+}
+
 pub spec fn Network.is_open(self, link: Int) -> Bool {
   0 <= link < @links.size and @links[link].is_open
 }

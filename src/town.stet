@@ -16,6 +16,9 @@ pub type Town {
   pub readonly lines: ProofOnly<List<Statement>> = proof_only([]),  // all that it was built from
 }
   claim @total_trips == @trips.values().sum()
+  claim every pair, count in @trips {
+    pair.0 < @network.places.size and pair.1 < @network.places.size and count > 0
+  }
 
   // A name finds the one place that has it, or all the links of the road that has it.
   claim every name, id in @places { @network.is_named(id, name) }
@@ -53,13 +56,29 @@ pub fn Town.network_with(self, proposal: Str) -> Network {
     meaning.describe(@lines + meaning.statements(lines_of(proposal)), result)
   }
 
+  // The town's trips are between the same places in it.
+  claim if succeeds { result.has_places_of(@network) }
+
   var proposed = copy self
   proposed.apply_all(proposal, is_proposal: true)
   proposed.network
 }
 
 pub spec fn Town.is_as_described(self) -> Bool {
-  meaning.describe(@lines, @network) and @names_only_its_roads()
+  meaning.describe(@lines, @network) and @names_only_its_roads() and @has_trips_of_lines()
+}
+
+spec fn Town.has_trips_of_lines(self) -> Bool {
+  every from: Text {
+    every to: Text {
+      @trips_between(from, to) == meaning.trips_between(@lines, from, to)
+    }
+  }
+}
+
+spec fn Town.trips_between(self, from: Text, to: Text) -> Int {
+  (some(start), some(end)) = (@places.get(from), @places.get(to)) else return 0
+  @trips.get((start, end)) else 0
 }
 
 // So a new road starts out open, and with no bans.
@@ -81,6 +100,8 @@ fn Town.apply_all(edit self, text: Str, is_proposal: Bool) {
   claim if succeeds {
     identical(@lines, old @lines + meaning.statements(lines_of(text))) and @is_as_described()
   }
+
+  claim @network.has_places_of(old @network)
 
   lines = lines_of(text)
   for index, line in lines {
@@ -104,6 +125,35 @@ fn Town.apply_all(edit self, text: Str, is_proposal: Bool) {
 pub fn Town.demands(self) -> List<Demand> {
   claim result.sum(demand => demand.trips) == @total_trips
 
+  // Each has the exact count that the town's lines give for those two places, and no pair is left
+  // out or listed twice.
+  claim if @is_as_described() {
+    every demand in result {
+      demand.trips > 0
+        and demand.from < @network.places.size
+        and demand.to < @network.places.size
+        and demand.trips == meaning.trips_between(
+          @lines,
+          @network.name_of(demand.from),
+          @network.name_of(demand.to),
+        )
+    }
+  }
+
+  claim if @is_as_described() {
+    every from: Text {
+      every to: Text {
+        meaning.trips_between(@lines, from, to) == 0 or any demand in result {
+          @network.is_named(demand.from, from) and @network.is_named(demand.to, to)
+        }
+      }
+    }
+  }
+
+  claim every at, demand in result {
+    every other in result[..at] { (other.from, other.to) != (demand.from, demand.to) }
+  }
+
   @trips.map(((from, to), trips) => Demand { from, to, trips }).sorted_by(demand => demand.from)
 }
 
@@ -114,6 +164,8 @@ fn Town.apply(edit self, line: Statement) {
   claim if succeeds { meaning.has_closures_of(@lines, @network) }
   claim if succeeds { meaning.has_bans_of(@lines, @network) }
   claim if succeeds { @names_only_its_roads() }
+  claim if succeeds { @has_trips_of_lines() }
+  claim @network.has_places_of(old @network)
 
   @lines = proof_only(@lines + [line])
   match line {
