@@ -99,3 +99,9 @@ pub spec fn Network.is_route(self, from: PlaceId, to: PlaceId, route: [LinkId]) 
 pub spec fn Network.is_cut_off(self, from: PlaceId, to: PlaceId) -> Bool {
   every route: List<LinkId> { not @is_route(from, to, route) }
 }
+
+// The links' costs are added up in the order that they're driven, and round as floats do.
+pub spec fn route_cost(costs: [F64], route: [LinkId]) -> F64 {
+  last = route.last() else return 0
+  route_cost(costs, route[..route.size - 1]) + (costs.get(last) else 0)
+}

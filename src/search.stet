@@ -3,9 +3,9 @@
 // This is Dijkstra's search over links and not places, since a banned turn makes the way onward
 // depend on the way in. The fastest route may even pass a junction twice. A link costs the same
 // whichever link it's entered from, so the first way that's found onto it is the fastest.
-import ./network { LinkId, Network, PlaceId }
+import ./network { LinkId, Network, PlaceId, route_cost }
 
-part proofs/search
+part proofs/fastest, proofs/search
 
 type Entry = unreached | first | after(LinkId)
 
@@ -27,9 +27,11 @@ pub type Tree {
 
 fn is_earlier(a: Arrival, b: Arrival) -> Bool { a.cost < b.cost }
 
-// `costs` has the time that each link takes, and none may be negative.
+// `costs` has the time that each link takes.
 pub fn from(network: Network, costs: [F64], origin: PlaceId) -> Tree {
+  require costs.size == network.links.size, every cost in costs { cost >= 0 }
   claim identical(result.network, network) and result.origin == origin
+  claim result.is_fastest(costs)
 
   var entries = List.filled(network.links.size, Entry.unreached)
   var arrivals = List<Arrival?>.filled(network.places.size, none)
@@ -40,14 +42,18 @@ pub fn from(network: Network, costs: [F64], origin: PlaceId) -> Tree {
     }
 
     invariant every queued in queue.items() { is_reached(entries, queued.link) }
+    invariant is_timed(queue.items(), costs, 0)
 
     if not network.links[link].is_open { continue }
     entries[link] = :first
     enqueue(edit queue, Arrival { cost: costs[link], link })
   }
 
+  spec var times = costs  // when the far end of each link is reached
+  spec var now = 0.0
   loop {
     invariant are_legal(network, origin, entries)
+    invariant has_every_start(network, origin, entries)
     invariant every queued in queue.items() { is_reached(entries, queued.link) }
 
     // So once the queue is empty, every legal turn off every link that was reached has been taken.
@@ -57,13 +63,49 @@ pub fn from(network: Network, costs: [F64], origin: PlaceId) -> Tree {
       }
     }
 
+    invariant is_timed(queue.items(), times, now)
+    invariant is_in_order(network, costs, origin, arrivals, times, now)
+    invariant are_queued_or_prompt(network, costs, entries, arrivals, times, queue.items())
+
     arrival = dequeue(edit queue) else break
+    prove now <= arrival.cost and identical(arrival.cost, times[arrival.link])
+    proof time_moves_on(costs, entries, times, now, arrival.cost)
+    spec past_times = times
+    spec past_entries = entries
+    spec past_arrivals = arrivals
+    spec now = arrival.cost
+    spec times = times_from(now, costs, entries, times)
     place = network.links[arrival.link].to
     if arrivals[place] is none { arrivals[place] = arrival }
     take_turns(network, costs, arrival, edit entries, edit queue)
+    prove is_followed(network, entries, arrivals, arrival.link)
+    prove is_prompt(network, costs, arrivals, times, arrival.link)
+    prove every link in 0..entries.size {
+      if is_reached(past_entries, link)
+          and is_followed(network, past_entries, past_arrivals, link)
+          and is_prompt(network, costs, past_arrivals, past_times, link) {
+        is_followed(network, entries, arrivals, link)
+          and is_prompt(network, costs, arrivals, times, link)
+      }
+    }
   }
 
-  Tree { network, origin, entries, arrivals }
+  tree = Tree { network, origin, entries, arrivals }
+  proof beats_every_route(tree, costs, times)
+  tree
+}
+
+// No legal route gets to any place for less than `cost_to` says.
+pub spec fn Tree.is_fastest(self, costs: [F64]) -> Bool {
+  every place: PlaceId { @is_fastest_to(place, costs) }
+}
+
+pub spec fn Tree.is_fastest_to(self, place: PlaceId, costs: [F64]) -> Bool {
+  every route: List<LinkId> {
+    if @network.is_route(@origin, place, route) {
+      @cost_to(place) is some(least) and 0 <= least <= route_cost(costs, route)
+    }
+  }
 }
 
 // Queues each link that can be reached for the first time by turning off this one.
@@ -75,6 +117,11 @@ fn take_turns(
   edit queue: Heap<Arrival>,
 ) {
   proved require entries.size == network.links.size and network.is_open(arrival.link)
+  proved require are_in_heap_order(queue.items())
+    and arrival.cost >= 0
+    and every cost in costs { cost >= 0 }
+  claim are_in_heap_order(queue.items())
+  claim are_old_or_follow(arrival, costs, old entries, old queue.items(), queue.items())
   claim has_spread(network, arrival.link, old entries, old queue.items(), entries, queue.items())
   claim every next in 0..entries.size {
     if network.may_turn(arrival.link, next) { is_reached(entries, next) }
@@ -86,6 +133,9 @@ fn take_turns(
       if network.may_turn(arrival.link, done) { is_reached(entries, done) }
     }
 
+    invariant are_in_heap_order(queue.items())
+    invariant are_old_or_follow(arrival, costs, old entries, old queue.items(), queue.items())
+
     if entries[next] is not :unreached { continue }
     if not network.links[next].is_open or link.banned_next.has(next) { continue }
     entries[next] = :after(arrival.link)
@@ -94,6 +144,12 @@ fn take_turns(
 }
 
 fn enqueue(edit queue: Heap<Arrival>, arrival: Arrival) {
+  proved require are_in_heap_order(queue.items()) and arrival.cost >= 0
+  claim are_in_heap_order(queue.items())
+  claim every queued in queue.items() {
+    identical(queued, arrival) or is_among(queued, old queue.items())
+  }
+
   claim every link: LinkId {
     is_queued(queue.items(), link) == (link == arrival.link or is_queued(old queue.items(), link))
   }
@@ -102,6 +158,14 @@ fn enqueue(edit queue: Heap<Arrival>, arrival: Arrival) {
 }
 
 fn dequeue(edit queue: Heap<Arrival>) -> Arrival? {
+  proved require are_in_heap_order(queue.items())
+  claim are_in_heap_order(queue.items())
+  claim if result is some(first) {
+    is_among(first, old queue.items()) and every queued in queue.items() {
+      is_among(queued, old queue.items()) and first.cost <= queued.cost
+    }
+  }
+
   claim every link: LinkId {
     is_queued(old queue.items(), link) == (result?.link == link or is_queued(queue.items(), link))
   }
