@@ -1,5 +1,5 @@
 // How the trips from one place to another are divided among routes.
-import ./network { LinkId, Network }
+import ./network { LinkId, Network, route_cost }
 import ./search { Tree }
 import ./town { Demand }
 import ./traffic { Switch, Traffic }
@@ -24,10 +24,28 @@ pub spec fn Journey.is_sound(self, network: Network) -> Bool {
     and @routes.is_empty() == network.is_cut_off(@demand.from, @demand.to)
 }
 
+// Nobody could save more than this share of their route's cost by taking any other legal route.
+pub spec fn Journey.is_within(self, share: F64, network: Network, costs: [F64]) -> Bool {
+  every route in @routes {
+    every other: List<LinkId> {
+      if network.is_route(@demand.from, @demand.to, other) {
+        saves_at_most(share, route_cost(costs, route.links), route_cost(costs, other))
+      }
+    }
+  }
+}
+
+pub spec fn saves_at_most(share: F64, cost: F64, other_cost: F64) -> Bool {
+  cost <= other_cost or (cost - other_cost) / cost <= share
+}
+
+pub spec fn Journey.routes_in_use(self) -> [Route] { @routes.filter(route => route.shares > 0) }
+
 // Puts all the trips on the fastest route, if there is one.
 pub fn Journey.new(demand: Demand, fastest: Tree) -> Journey {
   proved require fastest.origin == demand.from
   claim result.demand == demand and result.is_sound(fastest.network)
+  claim result.routes == result.routes_in_use()
 
   links = fastest.route_to(demand.to) else return Journey { demand, routes: [] }
   Journey { demand, routes: [Route { links, shares: all_shares, past_shares: all_shares }] }
@@ -43,6 +61,7 @@ fn Journey.trips_per_share(self) -> F64 { F64(@demand.trips) / F64(all_shares) }
 pub fn Journey.consider(edit self, fastest: Tree, traffic: Traffic) {
   proved require fastest.origin == @demand.from and @is_sound(fastest.network)
   claim @demand == old @demand and @is_sound(fastest.network)
+  claim @routes_in_use() == (old self).routes_in_use()
 
   cost = fastest.cost_to(@demand.to) else return
   if @routes.any(route => traffic.cost_of(route.links) <= cost) { return }
@@ -118,6 +137,7 @@ pub fn Journey.follow_trend(edit self, factor: F64) {
 
 pub fn Journey.drop_unused_routes(edit self) {
   claim @has_only_routes_of(old self)
+  claim @routes == (old self).routes_in_use() and @routes == @routes_in_use()
 
   @routes.retain(route => route.shares > 0)
 }

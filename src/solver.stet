@@ -3,11 +3,13 @@
 // Each round searches for every journey's cheapest route, which also shows how far the traffic is
 // from settled. It then shifts trips among the routes that are known (gradient projection).
 import math
-import ./journey { Journey }
-import ./network { Network }
-import ./search
+import ./journey { Journey, saves_at_most }
+import ./network { LinkId, Network, route_cost }
+import ./search { Tree }
 import ./town { Demand }
-import ./traffic { Routing, Switch, Traffic }
+import ./traffic { Routing, Switch, Traffic, costs_at }
+
+part proofs/solver
 
 // Shifting trips among known routes is much cheaper than searching for new ones.
 const trends_per_round = 6
@@ -45,14 +47,32 @@ pub spec fn accounts_for(journeys: [Journey], network: Network, demands: [Demand
 pub fn solve(network: Network, demands: [Demand], routing: Routing, limits: Limits) -> Solution {
   claim accounts_for(result.journeys, network, demands)
 
+  // The flows are those of the routes that it gives, and not of an earlier round's.
+  claim identical(result.flows, count_flows(network, result.journeys))
+
+  // If it says that the traffic has settled, then at those flows nobody can find a legal route that
+  // saves them more than the tolerance.
+  claim if result.is_settled {
+    every journey in result.journeys {
+      journey.is_within(limits.tolerance, network, costs_at(network, routing, result.flows))
+    }
+  }
+
+  // It only gives up when the rounds have run out.
+  claim result.is_settled or result.rounds >= limits.max_rounds
+
   var journeys = on_empty_roads(network, demands), rounds = 0
   var switch = Switch.new(network.links.size)
   loop {
+    invariant every journey in journeys { journey.routes == journey.routes_in_use() }
+
+    spec counted = journeys
     var traffic = Traffic.new(network, routing, count_flows(network, journeys))
     gap = find_cheaper_routes(network, traffic, edit journeys)
     is_settled = gap.worst_share <= limits.tolerance
     if is_settled or rounds >= limits.max_rounds {
       drop_unused_routes(edit journeys)
+      prove identical(journeys, counted)
       return Solution { journeys, flows: traffic.flows, gap, rounds, is_settled }
     }
 
@@ -68,6 +88,7 @@ pub fn solve(network: Network, demands: [Demand], routing: Routing, limits: Limi
 
 fn on_empty_roads(network: Network, demands: [Demand]) -> List<Journey> {
   claim accounts_for(result, network, demands)
+  claim every journey in result { journey.routes == journey.routes_in_use() }
 
   first = demands.first() else return []
   costs = network.links.map(link => F64(link.curve.minutes))
@@ -95,17 +116,24 @@ fn count_flows(network: Network, journeys: [Journey]) -> List<F64> {
 fn find_cheaper_routes(network: Network, traffic: Traffic, edit journeys: List<Journey>) -> Gap {
   proved require every journey in journeys { journey.is_sound(network) }
   claim accounts_for(journeys, network, (old journeys).map(journey => journey.demand))
+  claim every at, journey in journeys {
+    journey.routes_in_use() == (old journeys)[at].routes_in_use()
+  }
+
+  claim result.covers(old journeys, network, traffic.costs)
 
   if journeys.is_empty() { return Gap {} }
   var gap = Gap {}, cheapest = search.from(network, traffic.costs, journeys[0].demand.from)
-  for edit journey in journeys {
-    invariant identical(cheapest.network, network)
+  for at, edit journey in journeys {
+    invariant identical(cheapest.network, network) and cheapest.is_fastest(traffic.costs)
+    invariant gap.covers((old journeys)[..at], network, traffic.costs)
     invariant accounts_for(journeys, network, (old journeys).map(earlier => earlier.demand))
 
     origin = journey.demand.from
     if cheapest.origin != origin { cheapest = search.from(network, traffic.costs, origin) }
     least = cheapest.cost_to(journey.demand.to) else continue
     gap.add(journey, traffic, least)
+    proof is_covered(gap, journey, cheapest, traffic.costs)
     journey.consider(cheapest, traffic)
   }
 
@@ -113,6 +141,12 @@ fn find_cheaper_routes(network: Network, traffic: Traffic, edit journeys: List<J
 }
 
 fn Gap.add(edit self, journey: Journey, traffic: Traffic, least: F64) {
+  claim every share: F64 {
+    if @worst_share <= share { old @worst_share <= share }
+  }
+
+  claim @covers_saving(journey, traffic.costs, least)
+
   for route in journey.routes {
     cost = traffic.cost_of(route.links)
     if cost <= least { continue }
@@ -155,6 +189,10 @@ fn best_step(journeys: [Journey], traffic: Traffic) -> Step {
 
 fn drop_unused_routes(edit journeys: List<Journey>) {
   claim have_only_routes_of(journeys, old journeys)
+  claim every at, journey in journeys {
+    journey.routes == (old journeys)[at].routes_in_use()
+      and journey.routes == journey.routes_in_use()
+  }
 
   for edit journey in journeys { journey.drop_unused_routes() }
 }

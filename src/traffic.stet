@@ -1,6 +1,6 @@
 // The flow on each link and what it costs to use, and how much to move from one route to another.
 import ./curve { Curve }
-import ./network { LinkId, Network }
+import ./network { LinkId, Network, route_cost }
 
 // What a driver counts as the cost of a road.
 pub type Routing =
@@ -16,10 +16,24 @@ pub type Traffic {
 
 pub fn Traffic.new(network: Network, routing: Routing, take flows: List<F64>) -> Traffic {
   require flows.size == network.links.size
+  claim identical(result.flows, flows)
+  claim identical(result.costs, costs_at(network, routing, flows))
 
   curves = network.links.map(link => link.curve)
   costs = List.filled_by(flows.size, link => routing.cost(curves[link], flows[link]))
   Traffic { routing, curves, flows, costs }
+}
+
+pub spec fn costs_at(network: Network, routing: Routing, flows: [F64]) -> [F64] {
+  range_list(0, network.links.size).map(link => {
+    cost_at(network.links[link].curve, routing, flows.get(link) else 0)
+  })
+}
+
+// The formula in `delay_at` is only tested.
+spec fn cost_at(curve: Curve, routing: Routing, flow: F64) -> F64 {
+  weight = if routing == :selfish { 1.0 } else { F64(curve.power + 1) }
+  curve.minutes + weight * curve.delay_at(flow)
 }
 
 fn Routing.delay_weight(self, curve: Curve) -> F64 {
@@ -30,10 +44,16 @@ fn Routing.delay_weight(self, curve: Curve) -> F64 {
 }
 
 fn Routing.cost(self, curve: Curve, flow: F64) -> F64 {
+  claim identical(result, cost_at(curve, self, flow))
+
   curve.minutes + @delay_weight(curve) * curve.delay_at(flow)
 }
 
-pub fn Traffic.cost_of(self, route: [LinkId]) -> F64 { route.sum(link => @costs[link]) }
+pub fn Traffic.cost_of(self, route: [LinkId]) -> F64 {
+  claim identical(result, route_cost(@costs, route))
+
+  route.sum(link => @costs[link])
+}
 
 // The links that lose and gain traffic when drivers switch routes. Those on both are left out.
 pub type Switch {
