@@ -16,6 +16,12 @@ pub data Outcome {
 
 pub fn of(network: Network, demands: [Demand], routing: Routing, limits: Limits) -> Outcome {
   claim solver.accounts_for(result.solution.journeys, network, demands)
+  claim identical(result.solution, solver.solve(network, demands, routing, limits))
+
+  // The times are those at the solution's flows, and the total has every journey in it.
+  claim identical(result.times.costs, traffic.costs_at(network, :selfish, result.solution.flows))
+  claim result.journey_minutes.size == demands.size
+  claim identical(result.total.value, math.exact_sum(result.journey_minutes))
 
   solution = solver.solve(network, demands, routing, limits)
   times = Traffic.new(network, :selfish, solution.flows)

@@ -166,6 +166,12 @@ fn difference(estimate: Estimate) -> Text {
 }
 
 fn warning(results: Study) -> Text? {
+  // There's a warning unless every solution has settled.
+  claim (result is none)
+    == (results.scenarios.all(
+      scenario => scenario.selfish.solution.is_settled and scenario.ideal.solution.is_settled
+    ) and results.additions.all(addition => addition.is_settled))
+
   var unsettled = List<Text>()
   for at, scenario in results.scenarios {
     stage = when(results.scenarios, at)
@@ -187,10 +193,16 @@ fn additions(added: [Addition]) -> Text {
     + added.map(addition => "{addition.road}: {judgment(addition.effect)}").join("")
 }
 
-fn judgment(effect: Effect) -> Text {
-  verdict = effect.verdict()
+fn headline(effect: Effect) -> Text {
+  spec verdict = effect.verdict()
+  claim (result == "BETTER") == (verdict == :better)
+  claim (result == "WORSE") == (verdict == :worse)
+  claim (result == "INCONCLUSIVE") == (verdict == :inconclusive)
+  claim result.starts_with("CUTS OFF") == (verdict == :cuts_off)
+  claim result.ends_with("but WORSE for the rest") == (verdict == :connects_but_worse)
+
   connection = "CONNECTS {trips(effect.connected_trips)} that had no route"
-  headline = match verdict {
+  match effect.verdict() {
     :cuts_off => "CUTS OFF {trips(effect.cut_off_trips)} that had a route"
     :connects => connection
     :connects_but_worse => "{connection}, but WORSE for the rest"
@@ -198,8 +210,11 @@ fn judgment(effect: Effect) -> Text {
     :worse => "WORSE"
     :inconclusive => "INCONCLUSIVE"
   }
+}
 
-  var text = "{headline}\n"
+fn judgment(effect: Effect) -> Text {
+  verdict = effect.verdict()
+  var text = "{headline(effect)}\n"
   if verdict == :cuts_off and effect.connected_trips > 0 {
     text.add("  It connects {trips(effect.connected_trips)} that had none.\n")
   }
