@@ -4,12 +4,17 @@ import ./curve { Curve }
 import ./network { LinkId, Network, PlaceId }
 import ./town { Demand }
 
-// A few places with parallel roads, closed roads, banned turns and roads that never slow down.
-pub fn random_network(edit rng: random.Rng) -> Network {
+pub table Scale | most_places: Int | most_links: Int | most_demands: Int {
+  small         | 6                | 19              | 7
+  large         | 40               | 160             | 25
+}
+
+// It has parallel roads, closed roads, banned turns and roads that never slow down.
+pub fn random_network(edit rng: random.Rng, scale: Scale = :small) -> Network {
   var network = Network.new()
-  place_count = 2 + rng.below(5)
+  place_count = 2 + rng.below(scale.most_places - 1)
   for place in 0..place_count { _ = network.add_place("P{place}") }
-  for road in 0..rng.below(20) {
+  for road in 0..rng.below(scale.most_links + 1) {
     from = rng.below(place_count)
     to = (from + 1 + rng.below(place_count - 1)) % place_count
     link = network.add_link("R{road}", from, to, random_curve(edit rng))
@@ -34,8 +39,12 @@ fn random_curve(edit rng: random.Rng) -> Curve {
   }
 }
 
-pub fn random_demands(edit rng: random.Rng, network: Network) -> List<Demand> {
-  List.filled_by(rng.below(8), _ => Demand {
+pub fn random_demands(
+  edit rng: random.Rng,
+  network: Network,
+  scale: Scale = :small,
+) -> List<Demand> {
+  List.filled_by(rng.below(scale.most_demands + 1), _ => Demand {
     from: rng.below(network.places.size),
     to: rng.below(network.places.size),
     trips: 1 + rng.below(1500),
@@ -70,7 +79,9 @@ pub fn is_legal(network: Network, from: PlaceId, to: PlaceId, route: [LinkId]) -
 pub fn least_cost(network: Network, costs: [F64], from: PlaceId, to: PlaceId) -> F64 {
   if from == to { return 0 }
   var best = List.filled(costs.size, F64.infinity())
-  for _ in 0..costs.size {
+  var earlier = List<F64>()
+  while best != earlier {
+    earlier = best
     for id, link in network.links {
       if not link.is_open { continue }
       if link.from == from { best[id] = costs[id] }

@@ -32,9 +32,9 @@ test "staying in one place needs no road" {
   expect tree.route_to(0) == [] and tree.cost_to(0) == 0
 }
 
-test "routes are legal, and as fast as a plain search's" (seed: u32) {
+test "routes are legal, and as fast as a plain search's" (seed: u32, scale: samples.Scale) {
   var rng = random.new(seed)
-  network = samples.random_network(edit rng)
+  network = samples.random_network(edit rng, scale)
   costs = network.links.map(link => F64(link.curve.minutes))
   tree = from(network, costs, 0)
   for place in 0..network.places.size {

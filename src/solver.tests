@@ -52,15 +52,19 @@ test "every trip is on a legal route that's as cheap as any, or has none" (
   expect_equilibrium(seed, routing)
 }
 
+test "so is every trip in a larger network" (seed: u32, routing: Routing) {
+  expect_equilibrium(seed, routing, :large)
+}
+
 // These didn't settle in 500 rounds without `follow_trend`, or with fewer sweeps before it.
 test "journeys that undo each other's shifts still settle" {
   expect_equilibrium(each(1468, 3480, 6638, 7745, 8212, 56307, 57829, 135275), each(Routing.all))
 }
 
-fn expect_equilibrium(seed: Int, routing: Routing) {
+fn expect_equilibrium(seed: Int, routing: Routing, scale: samples.Scale = :small) {
   var rng = random.new(seed)
-  network = samples.random_network(edit rng)
-  demands = samples.random_demands(edit rng, network)
+  network = samples.random_network(edit rng, scale)
+  demands = samples.random_demands(edit rng, network, scale)
   solution = solve(network, demands, routing, Limits {})
   expect solution.is_settled and solution.journeys.map(journey => journey.demand) == demands
 

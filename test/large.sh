@@ -50,3 +50,61 @@ awk 'FNR == NR {
     if (routed != 2 * journeys) { print routed " journeys have routes"; bad = 1 }
     exit bad
   }' town out || fail "the routes are wrong"
+
+# Works out each road's time from its printed flow, and searches for a faster route than those that
+# are printed. Flows are rounded to a tenth, so each road has a least and a most time.
+check_fastest() {
+  stage=$1
+  shift
+  awk -v stage="$stage" '
+    function add_link(from, to) {
+      id[$2, from] = ++links; road[links] = $2; end[links] = to
+      minutes[links] = $7; capacity[links] = $9
+      exits[from, ++exit_count[from]] = links
+    }
+    function time_at(link, flow) {
+      return minutes[link] * (1 + 0.15 * (flow > 0 ? flow / capacity[link] : 0) ^ 4)
+    }
+    function leave(place, by_road, time,   i, link) {
+      for (i = 1; i <= exit_count[place]; i++) {
+        link = exits[place, i]
+        if (link in best && best[link] <= time + most[link]) continue
+        if (road[link] in closed || (by_road, road[link], place) in banned) continue
+        best[link] = time + most[link]
+        if (!is_queued[link]) { is_queued[link] = 1; queue[++tail] = link }
+      }
+    }
+    function search(origin,   head, link) {
+      split("", best); split("", fastest); tail = 0
+      leave(origin, "", 0)
+      for (head = 1; head <= tail; head++) {
+        link = queue[head]; is_queued[link] = 0
+        if (!(end[link] in fastest) || best[link] < fastest[end[link]]) fastest[end[link]] = best[link]
+        leave(end[link], road[link], best[link])
+      }
+    }
+    FILENAME != "out" {
+      if ($1 == "road") { add_link($3, $5); add_link($5, $3) }
+      if ($1 == "ban") banned[$2, $4, $6] = 1
+      if ($1 == "close") closed[$2] = 1
+      next
+    }
+    /^(Roads|Routes|$)/ { section = $1 == "Routes" ? $2 : $1; next }
+    section == "Roads" && ($1, $2) in id {
+      link = id[$1, $2]; flow = stage == "before" ? $4 : $5; gsub(",", "", flow)
+      least[link] = time_at(link, flow - 0.05); most[link] = time_at(link, flow + 0.05)
+    }
+    section == stage && $1 != "From" {
+      if ($1 != searched) search(searched = $1)
+      place = $1; time = 0; checked++
+      for (i = 5; i <= NF; i += 2) { link = id[$i, place]; place = end[link]; time += least[link] }
+
+      # Minutes are rounded to a hundredth, and the solver has a tolerance of 1e-9.
+      if (place != $2 || $4 + 0.005001 < time) { print "mistimed: " $0; bad = 1 }
+      if ($4 - 0.005001 > fastest[$2]) { print fastest[$2] " minutes would do: " $0; bad = 1 }
+    }
+    END { exit bad || checked < 9900 }' "$@" out || fail "the routes $stage aren't the fastest"
+}
+
+check_fastest before town
+check_fastest after town proposal
