@@ -1,4 +1,5 @@
 import random
+import ./planted
 import ./samples { braess, shortcut }
 import ./town
 
@@ -53,6 +54,38 @@ test "an early answer agrees with the settled one, to within their errors" (
     if routing == :coordinated { continue }
     for at, minutes in early.journey_minutes {
       expect minutes.is_near(settled.journey_minutes[at], error)
+    }
+  }
+}
+
+test "a planted answer is within the error, wherever the solver stops" (
+  seed: u32,
+  scale: samples.Scale,
+  routing: Routing,
+) {
+  expect_planted_answer(seed, scale, routing)
+}
+
+fn expect_planted_answer(seed: Int, scale: samples.Scale, routing: Routing) {
+  var rng = random.new(seed)
+  exact = planted.new(edit rng, scale, routing)
+  for limits in [
+    Limits { max_rounds: 0 },
+    Limits { max_rounds: 1 },
+    Limits { max_rounds: 3 },
+    Limits { tolerance: 0.001 },
+    Limits {},
+    Limits { tolerance: 0, max_rounds: 20 },  // Often only rounding is left.
+  ] {
+    found = of(exact.network, exact.demands, routing, limits)
+    expect found.total.value.is_near(exact.journey_minutes.sum(), found.total.error)
+    if limits == Limits {} {
+      expect found.solution.is_settled and found.total.error <= 0.001 * found.total.value + 1e-6
+    }
+
+    if routing == :coordinated { continue }
+    for at, minutes in found.journey_minutes {
+      expect minutes.is_near(exact.journey_minutes[at], found.total.error)
     }
   }
 }
