@@ -30,7 +30,7 @@ pub fn of(network: Network, demands: [Demand], routing: Routing, limits: Limits)
   })
 
   value = math.exact_sum(journey_minutes)
-  gap = solution.gap.total + value * rounding_share(network, routing)
+  gap = solution.gap.total + value * rounding_share(network, routing) + most_underflow
   error = match routing {
     :selfish =>
       selfish_error(network, solution.flows, gap, demands.sum(demand => F64(demand.trips)))
@@ -40,6 +40,10 @@ pub fn of(network: Network, demands: [Demand], routing: Routing, limits: Limits)
 
   Outcome { solution, times, journey_minutes, total: Estimate { value, error } }
 }
+
+// Near zero, rounding can lose 5e-324 minutes, however small the number is. The largest load, flow
+// and number of links can't multiply that to more than this.
+const most_underflow = 1e-90
 
 // Returns the most that rounding can hide of the gap, as a share of the total time. The gap
 // compares two routes' costs, each a sum over at most all the links, and a link's own cost is out

@@ -111,3 +111,12 @@ test "the error is finite for the most extreme roads" (
     expect total.value.is_finite() and total.error.is_finite() and total.error >= 0
   }
 }
+
+test "the error covers a delay that's too small for a float to hold" {
+  // 15% of the least float rounds to nothing, though at this load it's nearly all of the time.
+  total = total_of(
+    "road R A -> B minutes 5e-324 capacity 1 power 10\ntrips A -> B 1000000000000000000",
+    each(Routing.all),
+  )
+  expect total.value.is_near(0.15 * 1e198 * 5e-324, total.error)
+}
