@@ -1,0 +1,185 @@
+// These tests go from the text of random files to the text of their report, and compare that with a
+// plain model. No road slows down, so the model only needs a search, and its times are exact.
+import random
+import ./curve { Curve }
+import ./samples
+import ./solver { Limits }
+import ./town { Demand }
+
+const place_count = 4
+
+test "a report has the model's routes, stranded trips and verdicts" (seed: u32) {
+  var rng = random.new(seed), today = Network.new()
+  for place in 0..place_count { _ = today.add_place("P{place}") }
+  trip_lines = samples.random_demands(edit rng, today)
+  var text = ""
+  for line in trip_lines {
+    text.add(random_lines(edit rng, edit today) + "trips P{line.from} -> P{line.to} {line.trips}\n")
+  }
+
+  var proposed = copy today
+  proposal = random_lines(edit rng, edit proposed)
+  described = town.parse(text)
+  results =
+    study.run(described.network, described.network_with(proposal), described.demands(), Limits {})
+  report = write(results, Detail { has_tables: false, has_routes: true })
+
+  expect_routes(rows_under(report, "Routes before")[1..], today, trip_lines)
+  expect_routes(rows_under(report, "Routes after")[1..], proposed, trip_lines)
+  stranded = rows_under(report, "Trips with no possible").filter(row => row[0].starts_with("P"))
+  expect stranded.sorted() == stranded_rows(today, proposed, trip_lines)
+
+  var verdicts = List<Text>()
+  for road in Set.of(proposed.links.map(link => link.road)) {
+    var without = copy proposed
+    for id, link in proposed.links {
+      if link.road == road and today.links.get(id)?.is_open != true { without.set_open(id, false) }
+    }
+
+    if without.links != proposed.links {
+      verdicts.push("{road}: {plain_verdict(without, proposed, trip_lines)}")
+    }
+  }
+
+  verdicts.push("Verdict: {plain_verdict(today, proposed, trip_lines)}")
+  expect report.lines().filter(line => line.has(':') and not line.starts_with(" ")).join("\n")
+    == verdicts.join("\n")
+}
+
+// Makes a few changes to the network, and returns the lines that ask for them.
+fn random_lines(edit rng: random.Rng, edit network: Network) -> Text {
+  var text = ""
+  for _ in 0..rng.below(8) {
+    is_new = network.links.is_empty() or rng.chance(0.3)
+    line = if is_new {
+      random_road(edit rng, edit network)
+    } else {
+      random_change(edit rng, edit network)
+    }
+
+    text.add("{line}\n")
+  }
+
+  text
+}
+
+fn random_road(edit rng: random.Rng, edit network: Network) -> Text {
+  (road, from) = ("R{network.links.size}", rng.below(place_count))
+  to = (from + 1 + rng.below(place_count - 1)) % place_count
+  curve = Curve { minutes: F64(rng.below(9)), capacity: 1, delay: 0 }
+  arrow = if rng.chance(0.5) { "<->" } else { "->" }
+  _ = network.add_link(road, from, to, curve)
+  if arrow == "<->" { _ = network.add_link(road, to, from, curve) }
+  "road {road} P{from} {arrow} P{to} minutes {curve.minutes} capacity 1 delay 0"
+}
+
+fn random_change(edit rng: random.Rng, edit network: Network) -> Text {
+  id = rng.below(network.links.size)
+  link = network.links[id]
+  is_allowed = rng.chance(0.4)
+  verb = if is_allowed { "open" } else { "close" }
+  match rng.below(5) {
+    0 => {
+      for other_id, other in copy network.links {
+        if other.road == link.road { network.set_open(other_id, is_allowed) }
+      }
+
+      "{verb} {link.road}"
+    }
+    1 => {
+      network.set_open(id, is_allowed)
+      "{verb} {link.road} from P{link.from}"
+    }
+    2 => {
+      minutes = F64(rng.below(9))
+      network.set_curve(id, Curve { ..link.curve, minutes })
+      "change {link.road} from P{link.from} minutes {minutes}"
+    }
+    else => {
+      next = rng.choice(network.places[link.to].exits) else return "# It's a dead end."
+      if is_allowed { network.allow_turn(id, next) } else { network.ban_turn(id, next) }
+      turn = "{link.road} onto {network.links[next].road} at P{link.to}"
+      if is_allowed { "allow {turn}" } else { "ban {turn}" }
+    }
+  }
+}
+
+// Returns the words of each row in the section that has this title, if there's one.
+fn rows_under(report: Str, title: Str) -> List<List<Text>> {
+  found = report.split_text("\n\n").first_where(text => text.starts_with(title)) else return []
+  found.lines()[1..].map(line => line.words().map(word => word.replace(",", "")))
+}
+
+fn count_between(trip_lines: [Demand], from: PlaceId, to: PlaceId) -> Int {
+  trip_lines.sum(line => if (line.from, line.to) == (from, to) { line.trips } else { 0 })
+}
+
+fn least_minutes(network: Network, from: PlaceId, to: PlaceId) -> Int? {
+  samples.least_cost(network, network.links.map(link => F64(link.curve.minutes)), from, to).to_int()
+}
+
+fn expect_routes(rows: [List<Text>], network: Network, trip_lines: [Demand]) {
+  for from in 0..place_count {
+    for to in 0..place_count {
+      least = least_minutes(network, from, to)
+      listed = rows.filter(row => row[0] == "P{from}" and row[1] == "P{to}")
+      routed = if least is none { 0 } else { count_between(trip_lines, from, to) }
+      expect listed.sum(row => row[2].to_float() else panic("it isn't a number")) == F64(routed)
+      for row in listed {
+        route = links_along(network, from, row[4..].filter(word => word.starts_with("R")))
+        expect samples.is_legal(network, from, to, route)
+        minutes = route.sum(link => F64(network.links[link].curve.minutes))
+        expect minutes.to_int() == least and row[3].to_float() == minutes
+      }
+    }
+  }
+}
+
+fn links_along(network: Network, from: PlaceId, names: [Text]) -> List<LinkId> {
+  var place = from, route = List<LinkId>()
+  for name in names {
+    id = network.links.find_where(link => link.road == name and link.from == place)
+      else panic("the roads don't meet")
+    route.push(id)
+    place = network.links[id].to
+  }
+
+  route
+}
+
+fn stranded_rows(today: Network, proposed: Network, trip_lines: [Demand]) -> List<List<Text>> {
+  var rows = List<List<Text>>()
+  for from in 0..place_count {
+    for to in 0..place_count {
+      count = count_between(trip_lines, from, to)
+      before = if least_minutes(today, from, to) is none { count } else { 0 }
+      after = if least_minutes(proposed, from, to) is none { count } else { 0 }
+      if before + after > 0 { rows.push(["P{from}", "P{to}", "{before}", "{after}"]) }
+    }
+  }
+
+  rows
+}
+
+fn plain_verdict(before: Network, after: Network, trip_lines: [Demand]) -> Text {
+  var lost = 0, gained = 0, rise = 0
+  for line in trip_lines {
+    match (least_minutes(before, line.from, line.to), least_minutes(after, line.from, line.to)) {
+      (some(earlier), some(later)) => rise += line.trips * (later - earlier)
+      (some(_), none) => lost += line.trips
+      (none, some(_)) => gained += line.trips
+      (none, none) => {}
+    }
+  }
+
+  if lost > 0 {
+    return "CUTS OFF {lost.with_noun("trip", "trips")} that had a route"
+  }
+
+  if gained > 0 {
+    ending = if rise > 0 { ", but WORSE for the rest" } else { "" }
+    return "CONNECTS {gained.with_noun("trip", "trips")} that had no route{ending}"
+  }
+
+  if rise > 0 { "WORSE" } else if rise < 0 { "BETTER" } else { "INCONCLUSIVE" }
+}
