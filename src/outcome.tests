@@ -37,6 +37,22 @@ test "the error covers a total that's much further off than the gap" {
   expect early.total.value.is_near(exact, early.total.error)
 }
 
+test "the error covers the worst case, in which those who switch only slow the others down" {
+  // 1,000 trips have to take a road, and the rest are on a bypass that's as slow as the road will
+  // be once they've all left the bypass for it.
+  (power, switching) = (each(1..=10), each(1.0, 200.0, 5000.0))
+  settled_time = (1 + switching / 1000).powi(power) / 1000
+  network = town.parse("""
+    road Steep A -> B minutes 0 capacity 1000 delay 0.001 power {power}
+    road Bypass C -> B minutes {settled_time} capacity 1 delay 0
+    road Ramp C -> A minutes 0 capacity 1
+    """).network
+  total = 1000 * 0.001 + switching * settled_time
+  gap = switching * (settled_time - 0.001)
+  error = selfish_error(network, [1000, switching, 0], gap, 1000 + switching)
+  expect total.is_near((1000 + switching) * settled_time, error)
+}
+
 test "an early answer agrees with the settled one, to within their errors" (
   seed: u32,
   routing: Routing,

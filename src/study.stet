@@ -165,4 +165,9 @@ pub fn Scenario.trip_counts(self) -> TripCounts {
 }
 
 // Returns the minutes that would be saved if everyone took the route that they were told to.
-pub fn Scenario.lost_to_selfishness(self) -> Estimate { @selfish.total.minus(@ideal.total) }
+pub fn Scenario.lost_to_selfishness(self) -> Estimate {
+  claim identical(result.value, @selfish.total.value - @ideal.total.value)
+  claim identical(result.error, @selfish.total.error + @ideal.total.error)
+
+  @selfish.total.minus(@ideal.total)
+}
