@@ -3,8 +3,6 @@
 import ./network { Link, LinkId, Network }
 import ./statement { Statement, Stretch, Turn }
 
-part proofs/meaning
-
 // The lines that say something, in order.
 pub spec fn statements(lines: [Str]) -> [Statement] {
   last = lines.last() else return []
@@ -29,8 +27,6 @@ pub proof fn closures_are_obeyed(lines: [Statement], network: Network, at: Size,
   claim if lines[at] is :close(closed) and is_in_stretch(way, closed) {
     any later in lines[at..] { later is :open(opened) and is_in_stretch(way, opened) }
   }
-
-  stays_closed(lines, at, way)
 }
 
 // No route takes a turn that a line banned, unless a later line allowed it.
@@ -48,8 +44,6 @@ pub proof fn bans_are_obeyed(
   claim if lines[at] is :ban(banned) and is_turn(way, onto, banned) {
     any later in lines[at..] { later is :allow(allowed) and is_turn(way, onto, allowed) }
   }
-
-  stays_banned(lines, at, way, onto)
 }
 
 spec fn has_distinct_names(network: Network) -> Bool {

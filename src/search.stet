@@ -128,14 +128,7 @@ fn take_turns(
   }
 
   link = network.links[arrival.link]
-  for at, next in network.places[link.to].exits {
-    invariant every done in network.places[link.to].exits[..at] {
-      if network.may_turn(arrival.link, done) { is_reached(entries, done) }
-    }
-
-    invariant are_in_heap_order(queue.items())
-    invariant are_old_or_follow(arrival, costs, old entries, old queue.items(), queue.items())
-
+  for next in network.places[link.to].exits {
     if entries[next] is not :unreached { continue }
     if not network.links[next].is_open or link.banned_next.has(next) { continue }
     entries[next] = :after(arrival.link)

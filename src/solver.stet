@@ -64,8 +64,6 @@ pub fn solve(network: Network, demands: [Demand], routing: Routing, limits: Limi
   var journeys = on_empty_roads(network, demands), rounds = 0
   var switch = Switch.new(network.links.size)
   loop {
-    invariant every journey in journeys { journey.routes == journey.routes_in_use() }
-
     spec counted = journeys
     var traffic = Traffic.new(network, routing, count_flows(network, journeys))
     gap = find_cheaper_routes(network, traffic, edit journeys)

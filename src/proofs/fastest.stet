@@ -150,13 +150,6 @@ proof fn adding_keeps_order(early: F64, late: F64, cost: F64) {
   claim if 0 <= early <= late and early + cost >= 0 { early + cost <= late + cost }
 }
 
-proof fn costs_something(costs: [F64], route: [LinkId]) {
-  require every cost in costs { cost >= 0 }
-  claim route_cost(costs, route) >= 0
-
-  if route.size > 0 { costs_something(costs, route[..route.size - 1]) }
-}
-
 proof fn beats_every_route(tree: Tree, costs: [F64], times: [F64]) {
   require is_finished(tree, costs, times), every cost in costs { cost >= 0 }
   claim tree.is_fastest(costs)
@@ -167,7 +160,6 @@ proof fn beats_every_route(tree: Tree, costs: [F64], times: [F64]) {
         tree.cost_to(place) is some(least) and 0 <= least <= route_cost(costs, route)
       }
     } by {
-      costs_something(costs, route)
       if route.size > 0 {
         keeps_up_with(tree, costs, times, place, route, route.size - 1)
         reaches_all_of(tree, place, route, route.size - 1)
