@@ -103,6 +103,11 @@ fn Town.apply_all(edit self, text: Str, is_proposal: Bool) {
 
   claim @network.has_places_of(old @network)
 
+  // A line that can't be read is never passed over.
+  claim if succeeds {
+    every line in lines_of(text) { statement.parse(line) returns _ }
+  }
+
   lines = lines_of(text)
   for index, line in lines {
     invariant identical(@lines, old @lines + meaning.statements(lines[..index]))

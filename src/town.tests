@@ -72,3 +72,9 @@ test "a proposal changes the town's roads, and keeps their ids and its bans" {
   expect links[0].banned_next == [2]
   expect today.network_with("\ntrips Mill -> Quay 1") fails BadLine { number: 2, .. }
 }
+
+test "a line that can't be read is refused, in a town or a proposal" {
+  line = each("trips Mill -> Quay many", "close High St", "ban High onto Low")
+  expect parse(streets + line) fails BadLine { number: 3, .. }
+  expect parse(streets).network_with(line) fails BadLine { number: 1, .. }
+}
