@@ -167,10 +167,12 @@ fn difference(estimate: Estimate) -> Text {
 
 fn warning(results: Study) -> Text? {
   // There's a warning unless every solution has settled.
-  claim (result is none)
-    == (results.scenarios.all(
-      scenario => scenario.selfish.solution.is_settled and scenario.ideal.solution.is_settled
-    ) and results.additions.all(addition => addition.is_settled))
+  spec are_scenarios_settled = every scenario in results.scenarios {
+    scenario.selfish.solution.is_settled and scenario.ideal.solution.is_settled
+  }
+
+  spec are_additions_settled = every addition in results.additions { addition.is_settled }
+  claim (result is none) == (are_scenarios_settled and are_additions_settled)
 
   var unsettled = List<Text>()
   for at, scenario in results.scenarios {

@@ -63,11 +63,14 @@ pub fn from(network: Network, costs: [F64], origin: PlaceId) -> Tree {
       }
     }
 
+    // And no other way onto those links would have been faster.
     invariant is_timed(queue.items(), times, now)
     invariant is_in_order(network, costs, origin, arrivals, times, now)
     invariant are_queued_or_prompt(network, costs, entries, arrivals, times, queue.items())
 
     arrival = dequeue(edit queue) else break
+
+    // Time never runs backward, since this is the earliest arrival that's left.
     prove now <= arrival.cost and identical(arrival.cost, times[arrival.link])
     proof time_moves_on(costs, entries, times, now, arrival.cost)
     spec past_times = times
@@ -75,9 +78,12 @@ pub fn from(network: Network, costs: [F64], origin: PlaceId) -> Tree {
     spec past_arrivals = arrivals
     spec now = arrival.cost
     spec times = times_from(now, costs, entries, times)
+
     place = network.links[arrival.link].to
     if arrivals[place] is none { arrivals[place] = arrival }
     take_turns(network, costs, arrival, edit entries, edit queue)
+
+    // This link is now done, and those that were done before still are.
     prove is_followed(network, entries, arrivals, arrival.link)
     prove is_prompt(network, costs, arrivals, times, arrival.link)
     prove every link in 0..entries.size {

@@ -40,6 +40,7 @@ pub type Town {
 pub data BadLine { number: Int, message: Text }
 
 pub fn parse(text: Str) -> Town {
+  // The town has just the roads, closures, bans and trips that the lines of the text give it.
   claim if succeeds {
     identical(result.lines, meaning.statements(lines_of(text))) and result.is_as_described()
   }
