@@ -34,3 +34,5 @@
   different places.
 - `ban A onto A at P` bans a U-turn.
 - Where several ways of dividing the trips are equally quick, the report shows one of them.
+- A `value ± error` has two decimal places, or as many more as it takes to show that the value
+  exceeds its error, if it does. The error is rounded up, and covers the rounding of the value.
