@@ -256,6 +256,15 @@ test "each mistake has its message and exit code" with scenarios {
   })
 }
 
+test "a comment doesn't hide the rest of a file whose lines end with CR alone" with scenarios {
+  with_town("# Braess's network\n{braess}".replace("\n", "\r"), () => {
+    expect run_command("town") == CommandResult {
+      exit_code: 1,
+      stderr: "traffic: town:1: a line has to end with LF or CR LF, and no other line break\n",
+    }
+  })
+}
+
 test "a reader that goes away ends the tool with 141" with scenarios {
   with_town(braess, () => {
     process = start_command("town")
