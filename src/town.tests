@@ -1,3 +1,5 @@
+import random
+
 const streets = """
   road High Mill <-> Market minutes 4 capacity 900
   road Low Market -> Quay minutes 2 capacity 300 delay 5 power 2
@@ -49,6 +51,36 @@ test "trips between the same places add up, and none is too remote to count" {
 
 test "a file from Windows is read" {
   expect parse("\u{feff}trips A -> B 1\r\n\r\ntrips A -> B 2\r\n").total_trips == 3
+}
+
+// All that Unicode counts as the end of a line, and so may look like one in an editor.
+const line_ends: List<Text> = [
+  "\n",
+  "\r\n",
+  "\r",
+  "\u{b}",
+  "\u{c}",
+  "\u{85}",
+  "\u{2028}",
+  "\u{2029}",
+]
+
+test "however its lines end, a file is read in full or refused" (seed: u32) {
+  var rng = random.new(seed), text = "", plain = ""
+  ends: List<Text> = ["\n", line_ends[rng.below(line_ends.size)]]
+  for line in streets.lines() + ["", "close Low", "", "trips Mill -> Quay 5"] {
+    comment = if rng.chance(0.5) { " # counted in May" } else { "" }
+    text.add("{line}{comment}{ends[rng.below(2)]}")
+    plain.add("{line}\n")
+  }
+
+  town = parse(text) catch _ {
+    expect not ends[1].ends_with("\n")
+    return
+  }
+
+  expected = parse(plain)
+  expect town.network.links == expected.network.links and town.demands() == expected.demands()
 }
 
 test "a line that doesn't fit the town is refused, with its number" {
