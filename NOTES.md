@@ -30,6 +30,7 @@
 - A trip that starts and ends at the same place counts as having a route, and takes no time.
 - Routes may pass through any place, including a neighborhood.
 - Lines take effect in order, so a road has to come before a line that names it.
+- Lines end with LF or CR LF. Any other line break within a line is a mistake, even in a comment.
 - Names are matched exactly, including their case. Each road has its own name, and joins two
   different places.
 - `ban A onto A at P` bans a U-turn.

@@ -47,6 +47,11 @@ table Setting | range: Str {
 
 // Returns none for a blank line or a comment.
 pub fn parse(line: Str) -> Statement? {
+  // What follows one of these may look like a new line, but a comment would run on through it.
+  if line.trim().chars.any(is_line_break) {
+    fail Mistake { message: "a line has to end with LF or CR LF, and no other line break" }
+  }
+
   words = split_words(line)
   first = try words.first()
   keyword = Keyword.from_name(first) else {
@@ -55,6 +60,10 @@ pub fn parse(line: Str) -> Statement? {
   }
 
   parse_rest(keyword, words[1..]) else fail Mistake { message: "expected {keyword.form}" }
+}
+
+fn is_line_break(c: Char) -> Bool {
+  c is '\n' | '\r' | '\u{b}' | '\u{c}' | '\u{85}' | '\u{2028}' | '\u{2029}'
 }
 
 // Returns none if the words don't have the keyword's form.
