@@ -51,6 +51,22 @@ pub fn random_demands(
   })
 }
 
+// Streets between junctions J0_0, J0_1 and so on. All the blocks are alike, so many routes tie.
+pub fn grid(width: Int, height: Int) -> Text {
+  var text = ""
+  for x in 0..width {
+    for y in 0..height {
+      for (to_x, to_y) in [(x + 1, y), (x, y + 1)] {
+        if to_x == width or to_y == height { continue }
+        (from, to) = ("J{x}_{y}", "J{to_x}_{to_y}")
+        text.add("road {from}-{to} {from} <-> {to} minutes 1 capacity 600\n")
+      }
+    }
+  }
+
+  text
+}
+
 // Braess's network, without the shortcut from North to South that makes everyone slower.
 pub const braess = """
   road NorthBridge Home -> North minutes 0 capacity 4000 delay 40 power 1

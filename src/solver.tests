@@ -35,6 +35,10 @@ test "a small journey settles too, beside one that's a trillion times its size" 
   expect has_flows(solved(braess + others, :selfish), [2000, 2000, 2000, 2000, 4e15])
 }
 
+test "one busy journey across a grid of streets settles" {
+  expect solved(samples.grid(10, 10) + "trips J0_0 -> J9_9 2000", each(Routing.all)).is_settled
+}
+
 // This is worked out from the formula, and not by the program's own functions.
 fn plain_costs(network: Network, flows: [F64], routing: Routing) -> List<F64> {
   List.filled_by(flows.size, link => {
