@@ -60,6 +60,18 @@ test "so is every trip in a larger network" (seed: u32, routing: Routing) {
   expect_equilibrium(seed, routing, :large)
 }
 
+test "so is every trip across a grid, where many routes are equally quick" (
+  seed: u32,
+  routing: Routing,
+) {
+  set_time_limit(120s)
+  var rng = random.new(seed)
+  (width, height) = (5 + rng.below(5), 5 + rng.below(5))
+  across = "trips J0_0 -> J{width - 1}_{height - 1} {1 + rng.below(4000)}"
+  grid = town.parse(samples.grid(width, height) + across)
+  expect_settled(grid.network, grid.demands(), routing)
+}
+
 // These didn't settle in 500 rounds without `follow_trend`, or with fewer sweeps before it.
 test "journeys that undo each other's shifts still settle" {
   expect_equilibrium(each(1468, 3480, 6638, 7745, 8212, 56307, 57829, 135275), each(Routing.all))
@@ -68,7 +80,10 @@ test "journeys that undo each other's shifts still settle" {
 fn expect_equilibrium(seed: Int, routing: Routing, scale: samples.Scale = :small) {
   var rng = random.new(seed)
   network = samples.random_network(edit rng, scale)
-  demands = samples.random_demands(edit rng, network, scale)
+  expect_settled(network, samples.random_demands(edit rng, network, scale), routing)
+}
+
+fn expect_settled(network: Network, demands: [Demand], routing: Routing) {
   solution = solve(network, demands, routing, Limits {})
   expect solution.is_settled and solution.journeys.map(journey => journey.demand) == demands
 
