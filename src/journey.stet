@@ -69,21 +69,35 @@ pub fn Journey.consider(edit self, fastest: Tree, traffic: Traffic) {
   @routes.push(Route { links, shares: 0, past_shares: 0 })
 }
 
-// Moves trips from each of the other routes toward the cheapest.
+// Up to this many routes, it's quickest to let only the cheapest gain trips in each sweep. But a
+// journey across a grid of streets may need hundreds, and most would wait too long for their turn.
+const few_routes = 20
+
+// Moves trips from each of the other routes toward the cheapest. Where there are many, that one
+// also passes trips on to any that it has become slower than.
 pub fn Journey.rebalance(edit self, edit traffic: Traffic, edit switch: Switch) {
   claim @has_only_routes_of(old self)
 
   if @routes.size < 2 { return }
   cheapest = @routes.find_min_by(route => traffic.cost_of(route.links)) else panic("there are two")
   for other in 0..@routes.size {
-    if other == cheapest or @routes[other].shares == 0 { continue }
-    switch.set(@routes[other].links, @routes[cheapest].links)
-    trips = traffic.trips_to_switch(switch, @trips_on(@routes[other]))
-    shares = @shares_for(trips, @routes[other])
-    @routes[other].shares -= shares
-    @routes[cheapest].shares += shares
-    traffic.apply(switch, F64(shares) * @trips_per_share())
+    if other == cheapest { continue }
+    @shift(other, cheapest, edit traffic, edit switch)
+    if @routes.size > few_routes { @shift(cheapest, other, edit traffic, edit switch) }
   }
+}
+
+// Moves trips from one route to another, if that one is cheaper, until they cost about the same.
+fn Journey.shift(edit self, from: Size, to: Size, edit traffic: Traffic, edit switch: Switch) {
+  claim @has_only_routes_of(old self)
+
+  if @routes[from].shares == 0 { return }
+  switch.set(@routes[from].links, @routes[to].links)
+  trips = traffic.trips_to_switch(switch, @trips_on(@routes[from]))
+  shares = @shares_for(trips, @routes[from])
+  @routes[from].shares -= shares
+  @routes[to].shares += shares
+  traffic.apply(switch, F64(shares) * @trips_per_share())
 }
 
 // This rounds up, so that a route that's being abandoned does end up empty.
