@@ -128,6 +128,11 @@ test "a change that's smaller than the error" with scenarios {
   ])
 }
 
+test "a rise from next to nothing has no percentage" with scenarios {
+  town = "road R A -> B minutes 1e-320 capacity 1 delay 0\ntrips A -> B 5"
+  expect_ending(town, "change R minutes 100", ["Total travel time rises by 500.00 ± 0.01 minutes."])
+}
+
 test "a change that cuts everyone off" with scenarios {
   expect_ending(braess, "close NorthRing\nclose SouthRing", [
     "Verdict: CUTS OFF 4,000 trips that had a route",
