@@ -46,6 +46,22 @@ test "a report has the model's routes, stranded trips and verdicts" (seed: u32) 
     == verdicts.join("\n")
 }
 
+test "every figure in a report is a number, however extreme the roads" (
+  before: Curve,
+  after: Curve,
+) {
+  var today = Network.new()
+  (from, to) = (today.add_place("A"), today.add_place("B"))
+  link = today.add_link("R", from, to, before)
+  var proposed = copy today
+  proposed.set_curve(link, after)
+  for trips in [1, Int.max_value()] {
+    results = study.run(today, proposed, [Demand { from, to, trips }], Limits {})
+    report = write(results, Detail { has_routes: true })
+    expect not report.contains("Infinity") and not report.contains("NaN")
+  }
+}
+
 // Makes a few changes to the network, and returns the lines that ask for them.
 fn random_lines(edit rng: random.Rng, edit network: Network) -> Text {
   var text = ""
