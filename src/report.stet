@@ -232,12 +232,8 @@ fn judgment(effect: Effect) -> Text {
 fn time_change(effect: Effect) -> Text {
   change = effect.change()
   size = Estimate { ..change, value: change.value.abs() }
-  share = if effect.before.value > 0 {
-    " ({number(100 * size.value / effect.before.value, 2)}%)"
-  } else {
-    ""
-  }
-
+  percent = 100 * size.value / effect.before.value
+  share = if percent.is_finite() { " ({number(percent, 2)}%)" } else { "" }
   match change.sign() {
     :negative => "Total travel time falls by {size} minutes{share}."
     :positive => "Total travel time rises by {size} minutes{share}."
