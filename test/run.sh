@@ -52,5 +52,8 @@ expect_text out 'Verdict: WORSE'
 expect_exit 2 "$PROGRAM" missing
 expect_text err 'no such file or folder'
 
+expect_exit 3 sh -c '"$0" town > /dev/full' "$PROGRAM"
+expect_text err 'the output is incomplete'
+
 expect_exit 0 "$PROGRAM" --help
 expect_text out usage
