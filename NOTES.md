@@ -2,17 +2,28 @@
 
 ## Open questions about the spec
 - **Is a U-turn a possible turn?** The spec only rules out banned turns, so a U-turn is allowed
-  wherever it isn't banned. Drivers may use one to get around a banned turn.
+  wherever it isn't banned. Drivers may use one to get around a banned turn, as 300 do in
+  examples/millford.town. The alternative is to ban every U-turn that isn't allowed by a line.
 - **How is a change judged when it alters who can travel at all?** Cutting trips off lowers the
   total, and connecting new ones raises it. So only trips with a route both before and after are
   compared, the others are counted separately, and a change that cuts off any trip never "helps".
 - **Which addition is to blame when a proposal has several?** Each is judged with the rest of the
-  proposal in place, by solving the proposal again without it. Two roads that duplicate each other
-  can both be inconclusive, while the proposal as a whole is worse. A widened road or a lifted ban
-  only counts toward the whole.
+  proposal in place, by solving the proposal again without it. So two harmful roads that duplicate
+  each other can both be inconclusive, and if the rest of the proposal helps more, nothing is
+  flagged at all. The alternative is to judge each road alone too, which takes twice as long. A
+  widened road or a lifted ban only counts toward the whole, so its harm can be hidden in the same
+  way. A road that replaces one that the proposal closes may be said to connect trips, though they
+  have a route today.
+- **Should a place that only a proposal names be a mistake?** It's taken as a new junction. So a
+  misspelled place gives a road to nowhere, and an inconclusive verdict with no warning. The
+  alternatives are to warn of new dead ends, or to have places declared.
 - **Which changes can be inconclusive?** The changes in total travel time: the proposal's, each
   added road's, and the gap to ideal routing. Single roads and journeys are shown before and after,
-  with no error and no verdict.
+  with no error and no verdict. After a warning or with a loose `--tolerance`, their differences
+  may be just the solver's error.
+- **Do towns with many equally quick routes have to settle in the default rounds?** Large grids of
+  like blocks don't, nor do some towns with roads at many times their capacity. They get a warning
+  and a wider error. A solver that works on roads and not on whole routes should be quicker there.
 
 ## Rules that must always hold
 1. No route uses a closed road or a banned turn.
@@ -21,8 +32,8 @@
 3. When the report says that traffic has settled, nobody can find a faster route.
 4. The true total travel time is within the error that the report gives.
 5. A change smaller than that error is reported as inconclusive, never as better or worse.
-6. An addition that makes total travel worse is flagged, and a change that cuts trips off is never
-   said to help.
+6. An added road that makes total travel worse, with the rest of the proposal in place, is flagged.
+   A change that cuts trips off is never said to help.
 
 ## Other rules
 - Trips are whole numbers, and lines for the same two places add up. A pair with no trips isn't shown.
