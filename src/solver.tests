@@ -72,6 +72,10 @@ test "so is every trip across a grid, where many routes are equally quick" (
   expect_settled(grid.network, grid.demands(), routing)
 }
 
+test "a journey with a dozen or two routes settles among others" {
+  expect_equilibrium(1410599, :selfish, :large)
+}
+
 // These didn't settle in 500 rounds without `follow_trend`, or with fewer sweeps before it.
 test "journeys that undo each other's shifts still settle" {
   expect_equilibrium(each(1468, 3480, 6638, 7745, 8212, 56307, 57829, 135275), each(Routing.all))
