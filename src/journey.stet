@@ -71,7 +71,7 @@ pub fn Journey.consider(edit self, fastest: Tree, traffic: Traffic) {
 
 // Up to this many routes, it's quickest to let only the cheapest gain trips in each sweep. But a
 // journey across a grid of streets may need hundreds, and most would wait too long for their turn.
-const few_routes = 20
+const few_routes = 12
 
 // Moves trips from each of the other routes toward the cheapest. Where there are many, that one
 // also passes trips on to any that it has become slower than.
