@@ -179,6 +179,61 @@ test "a harmful road is flagged inside a proposal that helps" with scenarios {
   ])
 }
 
+fn expect_report(town: Str, proposal: Str, options: Str, expected: Str) {
+  with_proposal(town, proposal, () => {
+    expect run_command("town proposal {options}") == CommandResult { stdout: expected }
+  })
+}
+
+test "two harmful roads that hide each other are flagged alone" with scenarios {
+  town = """
+    road NorthBridge Home -> North minutes 0 capacity 40 delay 40 power 1
+    road NorthRing North -> Work minutes 45 capacity 40 delay 0
+    road SouthRing Home -> South minutes 45 capacity 40 delay 0
+    road SouthBridge South -> Work minutes 0 capacity 40 delay 40 power 1
+    trips Home -> Work 40
+    road Lane Farm -> Dairy minutes 100 capacity 100 delay 0
+    trips Farm -> Dairy 10
+    """
+  proposal = """
+    road Cut1 North -> South minutes 0 capacity 100 delay 0
+    road Cut2 North -> South minutes 0 capacity 100 delay 0
+    road Bypass Farm -> Dairy minutes 10 capacity 100 delay 0
+    """
+  expected = """
+    Every trip has a route.
+
+    Totals (times in minutes)
+                                                 before            after
+    Trips with a route                               50               50
+    Trips with no route                               0                0
+    Total travel time                   3,600.00 ± 0.01  3,300.00 ± 0.01
+    With ideal routing                  3,600.00 ± 0.01  2,687.50 ± 0.01
+    Lost to selfish routing  inconclusive (0.00 ± 0.01)    612.50 ± 0.01
+
+    Each added road, with the rest of the proposal in place
+    Cut1: INCONCLUSIVE
+      The change of 0.00 ± 0.01 minutes is within the solver's error: inconclusive.
+    Cut2: INCONCLUSIVE
+      The change of 0.00 ± 0.01 minutes is within the solver's error: inconclusive.
+    Bypass: BETTER
+      Total travel time falls by 900.00 ± 0.01 minutes (21.43%).
+
+    Each added road alone, in today's town
+    Cut1: WORSE
+      Total travel time rises by 600.00 ± 0.01 minutes (16.67%).
+    Cut2: WORSE
+      Total travel time rises by 600.00 ± 0.01 minutes (16.67%).
+    Bypass: BETTER
+      Total travel time falls by 900.00 ± 0.01 minutes (25.00%).
+
+    Verdict: BETTER
+      Total travel time falls by 300.00 ± 0.01 minutes (8.33%).
+
+    """
+  expect_report(town, proposal, "--summary", expected)
+}
+
 test "a warning names each solution that didn't settle" with scenarios {
   with_proposal(braess, shortcut, () => {
     expect lines_of("town proposal --max-rounds 0").filter(line => line.starts_with("Warning")) == [
