@@ -1,5 +1,5 @@
 // These tests go from the text of random files to the text of their report, and compare that with a
-// plain model. No road slows down, so the model only needs a search, and its times are exact.
+// plain model. No road in it slows down, so it only needs a search, and its times are exact.
 import random
 import ./curve { Curve }
 import ./samples
@@ -7,6 +7,12 @@ import ./solver { Limits }
 import ./town { Demand }
 
 const place_count = 4
+
+fn report_on(text: Str, proposal: Str) -> Text {
+  today = town.parse(text)
+  results = study.run(today.network, today.network_with(proposal), today.demands(), Limits {})
+  write(results, Detail { has_tables: false, has_routes: true })
+}
 
 test "a report has the model's routes, stranded trips and verdicts" (seed: u32) {
   var rng = random.new(seed), today = Network.new()
@@ -19,31 +25,43 @@ test "a report has the model's routes, stranded trips and verdicts" (seed: u32) 
 
   var proposed = copy today
   proposal = random_lines(edit rng, edit proposed)
-  described = town.parse(text)
-  results =
-    study.run(described.network, described.network_with(proposal), described.demands(), Limits {})
-  report = write(results, Detail { has_tables: false, has_routes: true })
+  report = report_on(text, proposal)
 
   expect_routes(rows_under(report, "Routes before")[1..], today, trip_lines)
   expect_routes(rows_under(report, "Routes after")[1..], proposed, trip_lines)
   stranded = rows_under(report, "Trips with no possible").filter(row => row[0].starts_with("P"))
   expect stranded.sorted() == stranded_rows(today, proposed, trip_lines)
 
-  var verdicts = List<Text>()
-  for road in Set.of(proposed.links.map(link => link.road)) {
-    var without = copy proposed
-    for id, link in proposed.links {
-      if link.road == road and today.links.get(id)?.is_open != true { without.set_open(id, false) }
-    }
+  expect report.lines().filter(line => line.has(':') and not line.starts_with(" ")).join("\n")
+    == plain_verdicts(today, proposed, trip_lines).join("\n")
+}
 
-    if without.links != proposed.links {
-      verdicts.push("{road}: {plain_verdict(without, proposed, trip_lines)}")
-    }
+// In Braess's network a trip takes 65 minutes. A shortcut of less than 25 minutes draws drivers,
+// and then it takes 90 less the shortcut's minutes, up to 80. So the answer is known without a
+// solver.
+test "a road that would harm today's town is flagged, whatever else is proposed" (seed: u32) {
+  var rng = random.new(seed), text: Text = samples.braess, proposal = "", harmful = List<Text>()
+  for number in 0..=rng.below(3) {
+    (name, minutes) = ("Cut{number}", 10 * rng.below(4))
+    road = "road {name} North -> South minutes {minutes} capacity 1 delay 0\n"
+    is_reopened = rng.chance(0.3)
+    if is_reopened { text.add("{road}close {name}\n") }
+    proposal.add(if is_reopened { "open {name}\n" } else { road })
+    if minutes < 25 { harmful.push(name) }
   }
 
-  verdicts.push("Verdict: {plain_verdict(today, proposed, trip_lines)}")
-  expect report.lines().filter(line => line.has(':') and not line.starts_with(" ")).join("\n")
-    == verdicts.join("\n")
+  for cover in [
+    "road Bypass Home -> Work minutes 10 capacity 1 delay 0",
+    "change NorthRing minutes 5",
+    "change SouthBridge capacity 40000",
+    "close NorthBridge",
+    "ban NorthBridge onto NorthRing at North",
+  ] {
+    if rng.chance(0.3) { proposal.add("{cover}\n") }
+  }
+
+  report = report_on(text, proposal)
+  for name in harmful { expect report.contains("\n{name}: WORSE\n") }
 }
 
 test "every figure in a report is a number, however extreme the roads" (
@@ -175,6 +193,65 @@ fn stranded_rows(today: Network, proposed: Network, trip_lines: [Demand]) -> Lis
   }
 
   rows
+}
+
+// Returns the first line of each verdict, in the report's order.
+fn plain_verdicts(today: Network, proposed: Network, trip_lines: [Demand]) -> List<Text> {
+  var with_rest = List<Text>(), alone = List<Text>()
+  for road in Set.of(proposed.links.map(link => link.road)) {
+    var without = copy proposed, opened = List<LinkId>()
+    for id, link in proposed.links {
+      if link.road == road and link.is_open and today.links.get(id)?.is_open != true {
+        without.set_open(id, false)
+        opened.push(id)
+      }
+    }
+
+    if opened.is_empty() { continue }
+    with_rest.push("{road}: {plain_verdict(without, proposed, trip_lines)}")
+    if changes_more_than(opened, today, proposed) {
+      alone.push("{road}: {plain_verdict(today, today_plus(opened, today, proposed), trip_lines)}")
+    }
+  }
+
+  with_rest + alone + ["Verdict: {plain_verdict(today, proposed, trip_lines)}"]
+}
+
+fn changes_more_than(opened: [LinkId], today: Network, proposed: Network) -> Bool {
+  for id, link in proposed.links {
+    if opened.has(id) { continue }
+    if link.is_open != (today.links.get(id)?.is_open else false) { return true }
+    earlier = today.links.get(id) else continue
+    if link.curve != earlier.curve { return true }
+    for next in 0..today.links.size {
+      if opened.has(next) { continue }
+      if link.banned_next.has(next) != earlier.banned_next.has(next) { return true }
+    }
+  }
+
+  false
+}
+
+// Builds a network afresh, from today's open links and these ones of the proposal.
+fn today_plus(opened: [LinkId], today: Network, proposed: Network) -> Network {
+  var network = Network.new(), ids = List<LinkId>()
+  for place in today.places { _ = network.add_place(place.name) }
+  for id in 0..proposed.links.size {
+    source = if opened.has(id) { proposed } else { today }
+    if source.links.get(id) is some(link) and link.is_open {
+      _ = network.add_link(link.road, link.from, link.to, link.curve)
+      ids.push(id)
+    }
+  }
+
+  for at, id in ids {
+    for next_at, next in ids {
+      source = if opened.has(id) or opened.has(next) { proposed } else { today }
+      if source.links[id].banned_next.has(next) { network.ban_turn(at, next_at) }
+    }
+  }
+
+  network
 }
 
 fn plain_verdict(before: Network, after: Network, trip_lines: [Demand]) -> Text {
