@@ -7,13 +7,8 @@
 - **How is a change judged when it alters who can travel at all?** Cutting trips off lowers the
   total, and connecting new ones raises it. So only trips with a route both before and after are
   compared, the others are counted separately, and a change that cuts off any trip never "helps".
-- **Which addition is to blame when a proposal has several?** Each is judged with the rest of the
-  proposal in place, by solving the proposal again without it. So two harmful roads that duplicate
-  each other can both be inconclusive, and if the rest of the proposal helps more, nothing is
-  flagged at all. The alternative is to judge each road alone too, which takes twice as long. A
-  widened road or a lifted ban only counts toward the whole, so its harm can be hidden in the same
-  way. A road that replaces one that the proposal closes may be said to connect trips, though they
-  have a route today.
+- **Which change is to blame when a proposal has several?** A widened road or a lifted ban only
+  counts toward the whole, so its harm can be hidden.
 - **Should a place that only a proposal names be a mistake?** It's taken as a new junction. So a
   misspelled place gives a road to nowhere, and an inconclusive verdict with no warning. The
   alternatives are to warn of new dead ends, or to have places declared.
@@ -32,8 +27,9 @@
 3. When the report says that traffic has settled, nobody can find a faster route.
 4. The true total travel time is within the error that the report gives.
 5. A change smaller than that error is reported as inconclusive, never as better or worse.
-6. An added road that makes total travel worse, with the rest of the proposal in place, is flagged.
-   A change that cuts trips off is never said to help.
+6. An added road that makes total travel worse by more than the error, alone or with the rest of the
+   proposal in place, is flagged. A change that cuts trips off is never said to help.
+7. A road that's judged alone gets no help from a closed road or a banned turn.
 
 ## Other rules
 - Trips are whole numbers, and lines for the same two places add up. A pair with no trips isn't shown.
@@ -45,6 +41,8 @@
 - Names are matched exactly, including their case. Each road has its own name, and joins two
   different places.
 - `ban A onto A at P` bans a U-turn.
+- Whether one added road is the whole proposal goes by the town that results, and not by the lines.
+  So a change that's undone doesn't count, and nor does a road that's built and left closed.
 - Where several ways of dividing the trips are equally quick, the report shows one of them.
 - A `value ± error` has two decimal places, or as many more as it takes to show that the value
   exceeds its error, if it does. The error is rounded up, and covers the rounding of the value.

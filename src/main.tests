@@ -174,6 +174,12 @@ test "a harmful road is flagged inside a proposal that helps" with scenarios {
     "Fast: BETTER",
     "Total travel time falls by 200,000.00 ± 0.18 minutes (35.71%).",
     "",
+    "Each added road alone, in today's town",
+    "Shortcut: WORSE",
+    "Total travel time rises by 60,000.00 ± 0.15 minutes (12.00%).",
+    "Fast: BETTER",
+    "Total travel time falls by 200,000.00 ± 0.09 minutes (40.00%).",
+    "",
     "Verdict: BETTER",
     "Total travel time falls by 140,000.00 ± 0.13 minutes (28.00%).",
   ])
@@ -232,6 +238,119 @@ test "two harmful roads that hide each other are flagged alone" with scenarios {
 
     """
   expect_report(town, proposal, "--summary", expected)
+}
+
+test "a road that's judged alone keeps the proposal's bans onto it" with scenarios {
+  town = """
+    road NorthBridge Home -> North minutes 0 capacity 40 delay 40 power 1
+    road NorthRing North -> Work minutes 45 capacity 40 delay 0
+    road SouthRing Home -> South minutes 45 capacity 40 delay 0
+    road SouthBridge South -> Work minutes 0 capacity 40 delay 40 power 1
+    trips Home -> Work 40
+    """
+  proposal = """
+    road Cut1 North -> South minutes 0 capacity 100 delay 0
+    road Cut2 North -> South minutes 0 capacity 100 delay 0
+    ban NorthBridge onto Cut1 at North
+    """
+  expected = """
+    Every trip has a route.
+
+    Totals (times in minutes)
+                                                 before            after
+    Trips with a route                               40               40
+    Trips with no route                               0                0
+    Total travel time                   2,600.00 ± 0.01  3,200.00 ± 0.01
+    With ideal routing                  2,600.00 ± 0.01  2,587.50 ± 0.01
+    Lost to selfish routing  inconclusive (0.00 ± 0.01)    612.50 ± 0.01
+
+    Each added road, with the rest of the proposal in place
+    Cut1: INCONCLUSIVE
+      The change of 0.00 ± 0.01 minutes is within the solver's error: inconclusive.
+    Cut2: WORSE
+      Total travel time rises by 600.00 ± 0.01 minutes (23.08%).
+
+    Each added road alone, in today's town
+    Cut1: INCONCLUSIVE
+      The change of 0.00 ± 0.01 minutes is within the solver's error: inconclusive.
+    Cut2: WORSE
+      Total travel time rises by 600.00 ± 0.01 minutes (23.08%).
+
+    Verdict: WORSE
+      Total travel time rises by 600.00 ± 0.01 minutes (23.08%).
+
+    """
+  expect_report(town, proposal, "--summary", expected)
+}
+
+test "a direction that's reopened alone has the proposal's settings and turns" with scenarios {
+  town = """
+    road Drive H -> A minutes 1 capacity 100 delay 0
+    road Main A <-> B minutes 20 capacity 100 delay 0
+    road Ford A <-> B minutes 12 capacity 100 delay 0
+    close Ford from A
+    ban Drive onto Ford at A
+    trips H -> B 100
+    trips B -> A 10
+    """
+  proposal = """
+    open Ford
+    change Ford minutes 5
+    allow Drive onto Ford at A
+    change Main minutes 15
+    """
+  expected = """
+    Every trip has a route.
+
+    Totals (times in minutes)
+                                                 before                       after
+    Trips with a route                              110                         110
+    Trips with no route                               0                           0
+    Total travel time                   2,220.00 ± 0.01               650.00 ± 0.01
+    With ideal routing                  2,220.00 ± 0.01               650.00 ± 0.01
+    Lost to selfish routing  inconclusive (0.00 ± 0.01)  inconclusive (0.00 ± 0.01)
+
+    Each added road, with the rest of the proposal in place
+    Ford: BETTER
+      Total travel time falls by 1,000.00 ± 0.01 minutes (60.61%).
+
+    Each added road alone, in today's town
+    Ford: BETTER
+      Total travel time falls by 1,500.00 ± 0.01 minutes (67.57%).
+
+    Verdict: BETTER
+      Total travel time falls by 1,570.00 ± 0.01 minutes (70.72%).
+
+    """
+  expect_report(town, proposal, "--summary", expected)
+}
+
+test "a road isn't judged alone as well if it's the whole proposal" with scenarios {
+  town = braess + """
+    road Lane Work <-> Farm minutes 1 capacity 9
+    road Track Farm <-> Wood minutes 1 capacity 9
+    ban Lane onto Lane at Farm
+    ban Lane onto Track at Farm
+    close Track from Farm
+    """
+  (proposal, is_judged_alone) = each(
+    ("close Lane", false),
+    ("open Track", false),
+    ("open Track\nchange Track from Farm minutes 2\nallow Lane onto Track at Farm", false),
+    ("{shortcut}ban NorthBridge onto Shortcut at North", false),
+    ("{shortcut.replace("->", "<->")}close Shortcut from South", false),
+    ("{shortcut}road Spare Work -> Home minutes 1 capacity 9\nclose Spare", false),
+    ("{shortcut}allow Lane onto Lane at Farm\nban Lane onto Lane at Farm", false),
+    ("open Track\nchange Track minutes 2", true),
+    ("{shortcut}close Lane", true),
+    ("{shortcut}open Track", true),
+    ("{shortcut}allow Lane onto Lane at Farm", true),
+    ("{shortcut}ban Lane onto Lane at Work", true),
+  )
+  with_proposal(town, proposal, () => {
+    expect lines_of("town proposal").has("Each added road alone, in today's town")
+      == is_judged_alone
+  })
 }
 
 test "a warning names each solution that didn't settle" with scenarios {

@@ -63,6 +63,33 @@ pub fn Network.allow_turn(edit self, link: LinkId, next: LinkId) {
   @links[link].banned_next.retain(banned => banned != next)
 }
 
+pub fn Network.set_bans(edit self, link: LinkId, take banned_next: List<LinkId>) {
+  require every next in banned_next { next < @links.size }
+
+  @links[link].banned_next = banned_next
+}
+
+// The order in which turns were banned doesn't matter.
+pub fn Network.has_same_links(self, other: Network) -> Bool {
+  claim result
+    == (@links.size == other.links.size and every id, link in @links {
+      twin = other.links[id]
+      (link.road, link.from, link.to) == (twin.road, twin.from, twin.to)
+        and link.curve == twin.curve
+        and link.is_open == twin.is_open
+        and every next: LinkId { link.banned_next.has(next) == twin.banned_next.has(next) }
+    })
+
+  if @links.size != other.links.size { return false }
+  for id, link in @links {
+    twin = other.links[id]
+    if (Link { ..link, banned_next: twin.banned_next }) != twin { return false }
+    if Set.of(link.banned_next) != Set.of(twin.banned_next) { return false }
+  }
+
+  true
+}
+
 pub spec fn Network.is_named(self, place: Int, name: Str) -> Bool {
   0 <= place < @places.size and @places[place].name == name
 }

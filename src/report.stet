@@ -23,6 +23,10 @@ pub fn write(results: Study, detail: Detail) -> Text {
   sections += [stranded_trips(scenarios), totals(scenarios)]
   if warning(results) is some(text) { sections.push(text) }
   if not results.additions.is_empty() { sections.push(additions(results.additions)) }
+  if not results.additions_alone.is_empty() {
+    sections.push(additions_alone(results.additions_alone))
+  }
+
   if results.effect is some(overall) { sections.push("Verdict: {judgment(overall)}") }
   sections.join("\n")
 }
@@ -171,7 +175,8 @@ fn warning(results: Study) -> Text? {
     scenario.selfish.solution.is_settled and scenario.ideal.solution.is_settled
   }
 
-  spec are_additions_settled = every addition in results.additions { addition.is_settled }
+  spec are_additions_settled = (every addition in results.additions { addition.is_settled })
+    and every addition in results.additions_alone { addition.is_settled }
   claim (result is none) == (are_scenarios_settled and are_additions_settled)
 
   var unsettled = List<Text>()
@@ -185,6 +190,10 @@ fn warning(results: Study) -> Text? {
     if not addition.is_settled { unsettled.push("traffic without {addition.road}") }
   }
 
+  for addition in results.additions_alone {
+    if not addition.is_settled { unsettled.push("traffic with {addition.road} alone") }
+  }
+
   if unsettled.is_empty() { return none }
   unsettled.map(subject => "Warning: {subject} hadn't settled when the rounds ran out.\n").join("")
     + "The errors that are shown allow for that. A larger --max-rounds may narrow them.\n"
@@ -192,6 +201,11 @@ fn warning(results: Study) -> Text? {
 
 fn additions(added: [Addition]) -> Text {
   "Each added road, with the rest of the proposal in place\n"
+    + added.map(addition => "{addition.road}: {judgment(addition.effect)}").join("")
+}
+
+fn additions_alone(added: [Addition]) -> Text {
+  "Each added road alone, in today's town\n"
     + added.map(addition => "{addition.road}: {judgment(addition.effect)}").join("")
 }
 

@@ -7,14 +7,18 @@ import ./outcome { Outcome }
 import ./solver { Limits, accounts_for }
 import ./town { Demand }
 
-// `scenarios` has today's network, and then the proposed one if there is one.
-pub data Study { scenarios: List<Scenario>, effect: Effect? = none, additions: List<Addition> = [] }
+pub data Study {
+  scenarios: List<Scenario>,  // today's network, and then the proposed one if there is one
+  effect: Effect? = none,
+  additions: List<Addition> = [],        // with the rest of the proposal in place
+  additions_alone: List<Addition> = [],  // in today's town
+}
 
-// A road that the proposal builds or reopens, and what it does to the rest of the proposal.
+// A road that the proposal builds or reopens, and what it does.
 pub data Addition {
   road: Text,
   effect: Effect,
-  is_settled: Bool,  // whether the traffic settled without it
+  is_settled: Bool,  // whether the traffic settled in the extra solution that judging it took
 }
 
 pub fn run(today: Network, proposed: Network?, demands: [Demand], limits: Limits) -> Study {
@@ -25,7 +29,7 @@ pub fn run(today: Network, proposed: Network?, demands: [Demand], limits: Limits
 
   // A proposal is always judged, by selfish routing, and from before to after.
   claim if proposed is none {
-    result.effect is none and result.additions.is_empty()
+    result.effect is none and result.additions.is_empty() and result.additions_alone.is_empty()
   } else {
     result.effect is some(whole)
       and whole.is_between(result.scenarios[0].selfish, result.scenarios[1].selfish)
@@ -46,6 +50,27 @@ pub fn run(today: Network, proposed: Network?, demands: [Demand], limits: Limits
     }
   }
 
+  // Each is also judged alone, in the same order, unless one of them is the whole proposal.
+  claim if proposed is some(network) {
+    if result.additions is [only]
+        and with_road_alone(today, network, only.road).has_same_links(network) {
+      result.additions_alone.is_empty()
+    } else {
+      result.additions_alone.map(addition => addition.road)
+        == result.additions.map(addition => addition.road)
+    }
+  }
+
+  // That goes from today's town, to that town with just this road added.
+  claim if proposed is some(network) {
+    every addition in result.additions_alone {
+      addition.is_alone_between(
+        result.scenarios[0].selfish,
+        outcome.of(with_road_alone(today, network, addition.road), demands, :selfish, limits),
+      )
+    }
+  }
+
   changed = proposed else return Study { scenarios: [Scenario.new(today, demands, limits)] }
   (before, after) = parallel.both_complete(
     () => Scenario.new(today, demands, limits),
@@ -54,7 +79,8 @@ pub fn run(today: Network, proposed: Network?, demands: [Demand], limits: Limits
   overall = effect.between(before.selfish, after.selfish)
 
   // A harmful road can hide in a proposal that helps overall, so each is taken out in turn.
-  additions = parallel.map(added_roads(today, changed), road => {
+  roads = added_roads(today, changed)
+  additions = parallel.map(roads, road => {
     without = outcome.of(without_road(today, changed, road), demands, :selfish, limits)
     Addition {
       road,
@@ -63,11 +89,26 @@ pub fn run(today: Network, proposed: Network?, demands: [Demand], limits: Limits
     }
   })
 
-  Study { scenarios: [before, after], effect: overall, additions }
+  // It can also hide behind another change, such as a road that does the same harm.
+  is_whole = roads is [only] and with_road_alone(today, changed, only).has_same_links(changed)
+  additions_alone = parallel.map(if is_whole { [] } else { roads }, road => {
+    alone = outcome.of(with_road_alone(today, changed, road), demands, :selfish, limits)
+    Addition {
+      road,
+      effect: effect.between(before.selfish, alone),
+      is_settled: alone.solution.is_settled,
+    }
+  })
+
+  Study { scenarios: [before, after], effect: overall, additions, additions_alone }
 }
 
 spec fn Addition.is_between(self, without: Outcome, whole: Outcome) -> Bool {
   @effect.is_between(without, whole) and @is_settled == without.solution.is_settled
+}
+
+spec fn Addition.is_alone_between(self, today: Outcome, alone: Outcome) -> Bool {
+  @effect.is_between(today, alone) and @is_settled == alone.solution.is_settled
 }
 
 // Whether this link is part of the road, and is open only after the change.
@@ -108,6 +149,65 @@ fn without_road(before: Network, after: Network, road: Text) -> Network {
   }
 
   network
+}
+
+// Returns today's network, plus the directions of this road that the change opens. The change's
+// other new links keep their ids, but are closed.
+fn with_road_alone(before: Network, after: Network, road: Text) -> Network {
+  claim result.places == after.places and result.links.size == after.links.size
+  claim every id, link in result.links {
+    link.from == after.links[id].from and link.to == after.links[id].to
+  }
+
+  // No other link is opened, and none is closed.
+  claim every id, link in result.links {
+    link.is_open == (before.is_open(id) or is_added(before, after, road, id))
+  }
+
+  // The added links have the proposal's settings, and the rest have today's.
+  claim every id, link in result.links {
+    if is_added(before, after, road, id) {
+      identical(link.curve, after.links[id].curve)
+    } else if before.is_open(id) {
+      identical(link.curve, before.links[id].curve)
+    }
+  }
+
+  // Turns onto and off the added links are banned as in the proposal, and the rest as today.
+  claim every id, link in result.links {
+    every next in 0..result.links.size {
+      if is_added(before, after, road, id) or is_added(before, after, road, next) {
+        link.banned_next.has(next) == after.links[id].banned_next.has(next)
+      } else if before.is_open(id) and before.is_open(next) {
+        link.banned_next.has(next) == before.links[id].banned_next.has(next)
+      }
+    }
+  }
+
+  var network = copy after
+  for id, link in after.links {
+    if not stays_as_today(before, after, road, id) {
+      network.set_open(id, link.is_open and link.road == road)
+      continue
+    }
+
+    earlier = before.links[id]
+    network.set_open(id, earlier.is_open)
+    network.set_curve(id, earlier.curve)
+    network.set_bans(
+      id,
+      earlier.banned_next.filter(next => stays_as_today(before, after, road, next))
+        + link.banned_next.filter(next => not stays_as_today(before, after, road, next)),
+    )
+  }
+
+  network
+}
+
+// Whether the link exists today, and isn't a direction of this road that the change reopens.
+fn stays_as_today(before: Network, after: Network, road: Text, link: LinkId) -> Bool {
+  earlier = before.links.get(link) else return false
+  earlier.is_open or not after.links[link].is_open or after.links[link].road != road
 }
 
 fn was_open(before: Network, link: LinkId) -> Bool {

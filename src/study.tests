@@ -31,3 +31,24 @@ test "a direction that was open already stays open while its road is judged" {
   one_way = shortcut.replace("->", "<->") + "close Shortcut from North\ntrips South -> North 1"
   expect verdicts(braess + one_way, "open Shortcut") == [("Shortcut", :worse)]
 }
+
+test "a road that's judged alone gets no help from a closed road or a banned turn" {
+  text = """
+    road Slow A -> D minutes 60 capacity 9
+    road Middle B -> C minutes 1 capacity 9
+    road Last C -> D minutes 1 capacity 9
+    trips A -> D 1
+
+    """
+  (obstacle, change, verdict) = each(
+    ("close Middle", "open Middle", Verdict.inconclusive),
+    ("ban Middle onto Last at C", "allow Middle onto Last at C", Verdict.inconclusive),
+    ("", "ban First onto Middle at B\nchange Slow minutes 50", Verdict.inconclusive),
+    ("", "close Middle", Verdict.better),
+    ("", "ban Middle onto Last at C", Verdict.better),
+  )
+  today = town.parse(text + obstacle)
+  proposed = today.network_with("road First A -> B minutes 1 capacity 9\n{change}")
+  alone = run(today.network, proposed, today.demands(), Limits {}).additions_alone
+  expect alone.any(addition => addition.road == "First" and addition.effect.verdict() == verdict)
+}
