@@ -353,6 +353,92 @@ test "a road isn't judged alone as well if it's the whole proposal" with scenari
   })
 }
 
+test "a road that replaces a closed one isn't said to connect trips that had no route"
+    with scenarios {
+  town = """
+    road Old A <-> B minutes 3 capacity 100 delay 0
+    trips A -> B 100
+    """
+  proposal = """
+    close Old
+    road New A <-> B minutes 9 capacity 100 delay 0
+    """
+  expected = """
+    Every trip has a route.
+
+    Totals (times in minutes)
+                                                 before                       after
+    Trips with a route                              100                         100
+    Trips with no route                               0                           0
+    Total travel time                     300.00 ± 0.01               900.00 ± 0.01
+    With ideal routing                    300.00 ± 0.01               900.00 ± 0.01
+    Lost to selfish routing  inconclusive (0.00 ± 0.01)  inconclusive (0.00 ± 0.01)
+
+    Each added road, with the rest of the proposal in place
+    New: CONNECTS 100 trips that would have no route without it
+
+    Each added road alone, in today's town
+    New: INCONCLUSIVE
+      The change of 0.00 ± 0.01 minutes is within the solver's error: inconclusive.
+
+    Verdict: WORSE
+      Total travel time rises by 600.00 ± 0.01 minutes (200.00%).
+
+    """
+  expect_report(town, proposal, "--summary", expected)
+}
+
+test "a road that connects trips has the right words in each section" with scenarios {
+  town = """
+    road Old A -> B minutes 20 capacity 100 delay 0
+    trips A -> B 100
+    trips Island -> B 1
+    """
+  proposal = """
+    road West A -> Mid minutes 4 capacity 100 delay 0
+    road East Mid -> B minutes 4 capacity 100 delay 0
+    road Causeway Island -> B minutes 5 capacity 100 delay 0
+    """
+  expected = """
+    Trips with no possible route
+                 Trips  Trips
+    From    To  before  after
+    Island  B        1      0
+
+    Totals (times in minutes)
+                                                 before                       after
+    Trips with a route                              100                         101
+    Trips with no route                               1                           0
+    Total travel time                   2,000.00 ± 0.01               805.00 ± 0.01
+    With ideal routing                  2,000.00 ± 0.01               805.00 ± 0.01
+    Lost to selfish routing  inconclusive (0.00 ± 0.01)  inconclusive (0.00 ± 0.01)
+
+    Each added road, with the rest of the proposal in place
+    West: BETTER
+      Total travel time falls by 1,200.00 ± 0.01 minutes (59.85%).
+    East: BETTER
+      Total travel time falls by 1,200.00 ± 0.01 minutes (59.85%).
+    Causeway: CONNECTS 1 trip that would have no route without it
+      For the 100 trips with a route either way:
+      The change of 0.00 ± 0.01 minutes is within the solver's error: inconclusive.
+
+    Each added road alone, in today's town
+    West: INCONCLUSIVE
+      The change of 0.00 ± 0.01 minutes is within the solver's error: inconclusive.
+    East: INCONCLUSIVE
+      The change of 0.00 ± 0.01 minutes is within the solver's error: inconclusive.
+    Causeway: CONNECTS 1 trip that had no route
+      For the 100 trips with a route either way:
+      The change of 0.00 ± 0.01 minutes is within the solver's error: inconclusive.
+
+    Verdict: CONNECTS 1 trip that had no route
+      For the 100 trips with a route either way:
+      Total travel time falls by 1,200.00 ± 0.01 minutes (60.00%).
+
+    """
+  expect_report(town, proposal, "--summary", expected)
+}
+
 test "a warning names each solution that didn't settle" with scenarios {
   with_proposal(braess, shortcut, () => {
     expect lines_of("town proposal --max-rounds 0").filter(line => line.starts_with("Warning")) == [
