@@ -32,6 +32,15 @@ test "a report has the model's routes, stranded trips and verdicts" (seed: u32) 
   stranded = rows_under(report, "Trips with no possible").filter(row => row[0].starts_with("P"))
   expect stranded.sorted() == stranded_rows(today, proposed, trip_lines)
 
+  // Wherever the report says that trips had no route, that many really have none today.
+  stranded_today = trip_lines
+    .filter(line => least_minutes(today, line.from, line.to) is none)
+    .sum(line => line.trips)
+  for line in report.lines().filter(line => line.contains("had no route")) {
+    expect line.words().filter_map(word => word.replace(",", "").to_int()) is [count]
+      and count <= stranded_today
+  }
+
   expect report.lines().filter(line => line.has(':') and not line.starts_with(" ")).join("\n")
     == plain_verdicts(today, proposed, trip_lines).join("\n")
 }
@@ -208,7 +217,8 @@ fn plain_verdicts(today: Network, proposed: Network, trip_lines: [Demand]) -> Li
     }
 
     if opened.is_empty() { continue }
-    with_rest.push("{road}: {plain_verdict(without, proposed, trip_lines)}")
+    verdict = plain_verdict(without, proposed, trip_lines, "would have no route without it")
+    with_rest.push("{road}: {verdict}")
     if changes_more_than(opened, today, proposed) {
       alone.push("{road}: {plain_verdict(today, today_plus(opened, today, proposed), trip_lines)}")
     }
@@ -254,7 +264,12 @@ fn today_plus(opened: [LinkId], today: Network, proposed: Network) -> Network {
   network
 }
 
-fn plain_verdict(before: Network, after: Network, trip_lines: [Demand]) -> Text {
+fn plain_verdict(
+  before: Network,
+  after: Network,
+  trip_lines: [Demand],
+  lack: Str = "had no route",
+) -> Text {
   var lost = 0, gained = 0, rise = 0
   for line in trip_lines {
     match (least_minutes(before, line.from, line.to), least_minutes(after, line.from, line.to)) {
@@ -271,7 +286,7 @@ fn plain_verdict(before: Network, after: Network, trip_lines: [Demand]) -> Text 
 
   if gained > 0 {
     ending = if rise > 0 { ", but WORSE for the rest" } else { "" }
-    return "CONNECTS {gained.with_noun("trip", "trips")} that had no route{ending}"
+    return "CONNECTS {gained.with_noun("trip", "trips")} that {lack}{ending}"
   }
 
   if rise > 0 { "WORSE" } else if rise < 0 { "BETTER" } else { "INCONCLUSIVE" }
