@@ -159,6 +159,10 @@ test "a change that connects trips, and leaves the others alone" with scenarios 
 
 test "a change that connects trips, and slows the others" with scenarios {
   expect_ending(braess + "trips North -> South 1", shortcut, [
+    "Shortcut: CONNECTS 1 trip that would have no route without it, but WORSE for the rest",
+    "For the 4,000 trips with a route either way:",
+    "Total travel time rises by 60,000.00 ± 0.11 minutes (23.08%).",
+    "",
     "Verdict: CONNECTS 1 trip that had no route, but WORSE for the rest",
     "For the 4,000 trips with a route either way:",
     "Total travel time rises by 60,000.00 ± 0.11 minutes (23.08%).",

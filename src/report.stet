@@ -22,12 +22,15 @@ pub fn write(results: Study, detail: Detail) -> Text {
 
   sections += [stranded_trips(scenarios), totals(scenarios)]
   if warning(results) is some(text) { sections.push(text) }
-  if not results.additions.is_empty() { sections.push(additions(results.additions)) }
-  if not results.additions_alone.is_empty() {
-    sections.push(additions_alone(results.additions_alone))
+  if not results.additions.is_empty() {
+    sections.push(additions(results.additions, :rest_of_proposal))
   }
 
-  if results.effect is some(overall) { sections.push("Verdict: {judgment(overall)}") }
+  if not results.additions_alone.is_empty() {
+    sections.push(additions(results.additions_alone, :today))
+  }
+
+  if results.effect is some(overall) { sections.push("Verdict: {judgment(overall, :today)}") }
   sections.join("\n")
 }
 
@@ -199,17 +202,20 @@ fn warning(results: Study) -> Text? {
     + "The errors that are shown allow for that. A larger --max-rounds may narrow them.\n"
 }
 
-fn additions(added: [Addition]) -> Text {
-  "Each added road, with the rest of the proposal in place\n"
-    + added.map(addition => "{addition.road}: {judgment(addition.effect)}").join("")
+// What a change is compared with.
+type Baseline = today | rest_of_proposal
+
+fn additions(added: [Addition], baseline: Baseline) -> Text {
+  title = match baseline {
+    :today => "Each added road alone, in today's town"
+    :rest_of_proposal => "Each added road, with the rest of the proposal in place"
+  }
+
+  "{title}\n"
+    + added.map(addition => "{addition.road}: {judgment(addition.effect, baseline)}").join("")
 }
 
-fn additions_alone(added: [Addition]) -> Text {
-  "Each added road alone, in today's town\n"
-    + added.map(addition => "{addition.road}: {judgment(addition.effect)}").join("")
-}
-
-fn headline(effect: Effect) -> Text {
+fn headline(effect: Effect, baseline: Baseline) -> Text {
   spec verdict = effect.verdict()
   claim (result == "BETTER") == (verdict == :better)
   claim (result == "WORSE") == (verdict == :worse)
@@ -217,7 +223,14 @@ fn headline(effect: Effect) -> Text {
   claim result.starts_with("CUTS OFF") == (verdict == :cuts_off)
   claim result.ends_with("but WORSE for the rest") == (verdict == :connects_but_worse)
 
-  connection = "CONNECTS {trips(effect.connected_trips)} that had no route"
+  connected = trips(effect.connected_trips)
+  connection = match baseline {
+    :today => "CONNECTS {connected} that had no route"
+    :rest_of_proposal => "CONNECTS {connected} that would have no route without it"
+  }
+
+  // "without it" and "the rest" end in the same letter, so the one before tells them apart.
+  prove connection[connection.size - 2] != 's'
   match effect.verdict() {
     :cuts_off => "CUTS OFF {trips(effect.cut_off_trips)} that had a route"
     :connects => connection
@@ -228,9 +241,9 @@ fn headline(effect: Effect) -> Text {
   }
 }
 
-fn judgment(effect: Effect) -> Text {
+fn judgment(effect: Effect, baseline: Baseline) -> Text {
   verdict = effect.verdict()
-  var text = "{headline(effect)}\n"
+  var text = "{headline(effect, baseline)}\n"
   if verdict == :cuts_off and effect.connected_trips > 0 {
     text.add("  It connects {trips(effect.connected_trips)} that had none.\n")
   }
