@@ -443,6 +443,36 @@ test "a road that connects trips has the right words in each section" with scena
   expect_report(town, proposal, "--summary", expected)
 }
 
+test "a misspelled place gets a warning" with scenarios {
+  town = """
+    road Old Orchard <-> Quay minutes 20 capacity 100 delay 0
+    trips Orchard -> Quay 100
+    """
+  proposal = `road "New Bridge" Orchard <-> Qauy minutes 7 capacity 100 delay 0`
+  expected = """
+    Every trip has a route.
+
+    Totals (times in minutes)
+                                                 before                       after
+    Trips with a route                              100                         100
+    Trips with no route                               0                           0
+    Total travel time                   2,000.00 ± 0.01             2,000.00 ± 0.01
+    With ideal routing                  2,000.00 ± 0.01             2,000.00 ± 0.01
+    Lost to selfish routing  inconclusive (0.00 ± 0.01)  inconclusive (0.00 ± 0.01)
+
+    Warning: "Qauy" is a new place that only "New Bridge" touches. Is it misspelled?
+
+    Each added road, with the rest of the proposal in place
+    New Bridge: INCONCLUSIVE
+      The change of 0.00 ± 0.01 minutes is within the solver's error: inconclusive.
+
+    Verdict: INCONCLUSIVE
+      The change of 0.00 ± 0.01 minutes is within the solver's error: inconclusive.
+
+    """
+  expect_report(town, proposal, "--summary", expected)
+}
+
 test "a warning names each solution that didn't settle" with scenarios {
   with_proposal(braess, shortcut, () => {
     expect lines_of("town proposal --max-rounds 0").filter(line => line.starts_with("Warning")) == [
