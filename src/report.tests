@@ -41,8 +41,21 @@ test "a report has the model's routes, stranded trips and verdicts" (seed: u32) 
       and count <= stranded_today
   }
 
+  findings =
+    plain_warnings(today, proposed, trip_lines) + plain_verdicts(today, proposed, trip_lines)
   expect report.lines().filter(line => line.has(':') and not line.starts_with(" ")).join("\n")
-    == plain_verdicts(today, proposed, trip_lines).join("\n")
+    == findings.join("\n")
+}
+
+test "each new place that only one road touches gets a warning, and no other does" (seed: u32) {
+  var rng = random.new(seed), today = Network.new()
+  for place in 0..8 { _ = today.add_place("P{place}") }  // The town's file names only some of them.
+  line = Demand { from: rng.below(8), to: rng.below(8), trips: rng.below(3) }
+  text = random_lines(edit rng, edit today) + "trips P{line.from} -> P{line.to} {line.trips}\n"
+  var proposed = copy today
+  proposal = random_lines(edit rng, edit proposed) + random_lines(edit rng, edit proposed)
+  expect report_on(text, proposal).lines().filter(said => said.starts_with("Warning")).join("\n")
+    == plain_warnings(today, proposed, [line]).join("\n")
 }
 
 // In Braess's network a trip takes 65 minutes. A shortcut of less than 25 minutes draws drivers,
@@ -107,8 +120,8 @@ fn random_lines(edit rng: random.Rng, edit network: Network) -> Text {
 }
 
 fn random_road(edit rng: random.Rng, edit network: Network) -> Text {
-  (road, from) = ("R{network.links.size}", rng.below(place_count))
-  to = (from + 1 + rng.below(place_count - 1)) % place_count
+  (road, from) = ("R{network.links.size}", rng.below(network.places.size))
+  to = (from + 1 + rng.below(network.places.size - 1)) % network.places.size
   curve = Curve { minutes: F64(rng.below(9)), capacity: 1, delay: 0 }
   arrow = if rng.chance(0.5) { "<->" } else { "->" }
   _ = network.add_link(road, from, to, curve)
@@ -202,6 +215,27 @@ fn stranded_rows(today: Network, proposed: Network, trip_lines: [Demand]) -> Lis
   }
 
   rows
+}
+
+fn plain_warnings(today: Network, proposed: Network, trip_lines: [Demand]) -> List<Text> {
+  built = proposed.links[today.links.size..]
+  var warnings = List<Text>()
+  for link in built {
+    for place in [link.from, link.to] {
+      if trip_lines.any(line => line.trips > 0 and [line.from, line.to].has(place)) { continue }
+      if proposed.links.any(
+        other => other.road != link.road and [other.from, other.to].has(place)
+      ) {
+        continue
+      }
+
+      warnings.push_unique(
+        "Warning: \"P{place}\" is a new place that only \"{link.road}\" touches. Is it misspelled?"
+      )
+    }
+  }
+
+  warnings
 }
 
 // Returns the first line of each verdict, in the report's order.
