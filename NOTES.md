@@ -9,9 +9,6 @@
   compared, the others are counted separately, and a change that cuts off any trip never "helps".
 - **Which change is to blame when a proposal has several?** A widened road or a lifted ban only
   counts toward the whole, so its harm can be hidden.
-- **Should a place that only a proposal names be a mistake?** It's taken as a new junction. So a
-  misspelled place gives a road to nowhere, and an inconclusive verdict with no warning. The
-  alternatives are to warn of new dead ends, or to have places declared.
 - **Which changes can be inconclusive?** The changes in total travel time: the proposal's, each
   added road's, and the gap to ideal routing. Single roads and journeys are shown before and after,
   with no error and no verdict. After a warning or with a loose `--tolerance`, their differences
@@ -34,6 +31,7 @@
 ## Other rules
 - Trips are whole numbers, and lines for the same two places add up. A pair with no trips isn't shown.
 - A place that no road touches is no mistake. Its trips are listed as having no route.
+- A line with 0 trips touches no place, so a place that only it names is still new in a proposal.
 - A trip that starts and ends at the same place counts as having a route, and takes no time.
 - Routes may pass through any place, including a neighborhood.
 - Lines take effect in order, so a road has to come before a line that names it.

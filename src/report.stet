@@ -3,6 +3,7 @@
 import unicode { Align }
 import ./effect { Effect }
 import ./estimate { Estimate }
+import ./loose_end
 import ./network { LinkId, Network, PlaceId }
 import ./outcome { Outcome }
 import ./study { Addition, Scenario, Study }
@@ -21,6 +22,7 @@ pub fn write(results: Study, detail: Detail) -> Text {
   }
 
   sections += [stranded_trips(scenarios), totals(scenarios)]
+  if spelling_warning(scenarios) is some(text) { sections.push(text) }
   if warning(results) is some(text) { sections.push(text) }
   if not results.additions.is_empty() {
     sections.push(additions(results.additions, :rest_of_proposal))
@@ -170,6 +172,16 @@ fn total_cell(scenario: Scenario, row: TotalRow) -> Text {
 
 fn difference(estimate: Estimate) -> Text {
   if estimate.sign() == :inconclusive { "inconclusive ({estimate})" } else { "{estimate}" }
+}
+
+fn spelling_warning(scenarios: [Scenario]) -> Text? {
+  [today, proposed] = scenarios else return none
+  lines = loose_end.find_all(today.network, proposed.network).map(end => {
+    name = proposed.network.places[end.place].name
+    "Warning: \"{name}\" is a new place that only \"{end.road}\" touches. Is it misspelled?\n"
+  })
+
+  if lines.is_empty() { none } else { lines.join("") }
 }
 
 fn warning(results: Study) -> Text? {
