@@ -27,6 +27,7 @@
 6. An added road that makes total travel worse by more than the error, alone or with the rest of the
    proposal in place, is flagged. A change that cuts trips off is never said to help.
 7. A road that's judged alone gets no help from a closed road or a banned turn.
+8. A report warns whenever any solution behind it hasn't settled, whatever the options.
 
 ## Other rules
 - Trips are whole numbers, and lines for the same two places add up. A pair with no trips isn't shown.

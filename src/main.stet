@@ -74,6 +74,15 @@ fn run(options: Options) {
     given.tolerance == options.tolerance and given.max_rounds == options.max_rounds
   }
 
+  // The whole of the report on that study is printed.
+  claim before report.write(results, _) {
+    last study.run returned studied and identical(results, studied)
+  }
+
+  claim if succeeds {
+    last report.write returned text and io.printed() == text.bytes
+  }
+
   today = read_town(options.town)
   proposed = if options.proposal is some(file) { read_proposal(today, file) } else { none }
   limits = Limits { tolerance: options.tolerance, max_rounds: options.max_rounds }

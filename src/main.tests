@@ -473,14 +473,84 @@ test "a misspelled place gets a warning" with scenarios {
   expect_report(town, proposal, "--summary", expected)
 }
 
+test "a summary has every warning, in order" with scenarios {
+  town = """
+    road One A -> B minutes 10 capacity 10 delay 10 power 1
+    road Two A -> B minutes 12 capacity 10 delay 10 power 1
+    trips A -> B 10
+    """
+  proposal = """
+    road Three A -> B minutes 11 capacity 10 delay 10 power 1
+    road Stub Y -> X minutes 1 capacity 100 delay 0
+    """
+  expected = """
+    Every trip has a route.
+
+    Totals (times in minutes)
+                                                   before                         after
+    Trips with a route                                 10                            10
+    Trips with no route                                 0                             0
+    Total travel time                     200.00 ± 169.45               200.00 ± 184.88
+    With ideal routing                    200.00 ± 180.01               200.00 ± 190.01
+    Lost to selfish routing  inconclusive (0.00 ± 349.45)  inconclusive (0.00 ± 374.88)
+
+    Warning: "Y" is a new place that only "Stub" touches. Is it misspelled?
+    Warning: "X" is a new place that only "Stub" touches. Is it misspelled?
+
+    Warning: traffic before the change hadn't settled when the rounds ran out.
+    Warning: ideal routing before the change hadn't settled when the rounds ran out.
+    Warning: traffic after the change hadn't settled when the rounds ran out.
+    Warning: ideal routing after the change hadn't settled when the rounds ran out.
+    Warning: traffic without Three hadn't settled when the rounds ran out.
+    Warning: traffic without Stub hadn't settled when the rounds ran out.
+    Warning: traffic with Three alone hadn't settled when the rounds ran out.
+    Warning: traffic with Stub alone hadn't settled when the rounds ran out.
+    The errors that are shown allow for that. A larger --max-rounds may narrow them.
+
+    Each added road, with the rest of the proposal in place
+    Three: INCONCLUSIVE
+      The change of 0.00 ± 354.32 minutes is within the solver's error: inconclusive.
+    Stub: INCONCLUSIVE
+      The change of 0.00 ± 369.75 minutes is within the solver's error: inconclusive.
+
+    Each added road alone, in today's town
+    Three: INCONCLUSIVE
+      The change of 0.00 ± 354.32 minutes is within the solver's error: inconclusive.
+    Stub: INCONCLUSIVE
+      The change of 0.00 ± 338.90 minutes is within the solver's error: inconclusive.
+
+    Verdict: INCONCLUSIVE
+      The change of 0.00 ± 354.32 minutes is within the solver's error: inconclusive.
+
+    """
+  expect_report(town, proposal, "--summary --max-rounds 0", expected)
+}
+
 test "a warning names each solution that didn't settle" with scenarios {
+  options = each("", " --summary") + each("", " --routes")
   with_proposal(braess, shortcut, () => {
-    expect lines_of("town proposal --max-rounds 0").filter(line => line.starts_with("Warning")) == [
-      "Warning: traffic before the change hadn't settled when the rounds ran out.",
-      "Warning: ideal routing before the change hadn't settled when the rounds ran out.",
-      "Warning: ideal routing after the change hadn't settled when the rounds ran out.",
-      "Warning: traffic without Shortcut hadn't settled when the rounds ran out.",
-    ]
+    expect lines_of("town proposal --max-rounds 0{options}")
+        .filter(line => line.starts_with("Warning"))
+      == [
+        "Warning: traffic before the change hadn't settled when the rounds ran out.",
+        "Warning: ideal routing before the change hadn't settled when the rounds ran out.",
+        "Warning: ideal routing after the change hadn't settled when the rounds ran out.",
+        "Warning: traffic without Shortcut hadn't settled when the rounds ran out.",
+      ]
+  })
+}
+
+test "there's a warning if only the traffic with a road alone didn't settle" with scenarios {
+  options = each("", " --summary") + each("", " --routes")
+  town = "road Old A -> B minutes 20 capacity 10 delay 0\ntrips A -> B 10"
+  proposal = """
+    road Narrow A -> B minutes 10 capacity 10 delay 20 power 1
+    change Old minutes 5
+    """
+  with_proposal(town, proposal, () => {
+    lines = lines_of("town proposal --max-rounds 0{options}")
+    expect lines.filter(line => line.starts_with("Warning"))
+      == ["Warning: traffic with Narrow alone hadn't settled when the rounds ran out."]
   })
 }
 

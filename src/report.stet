@@ -14,6 +14,9 @@ pub data Detail {
 }
 
 pub fn write(results: Study, detail: Detail) -> Text {
+  // No choice of detail leaves out the warning that a solution hasn't settled.
+  claim if warning(results) is some(text) { result.contains(text) }
+
   scenarios = results.scenarios
   var sections = List<Text>()
   if detail.has_tables { sections += [roads(scenarios), journeys(scenarios)] }
@@ -33,7 +36,20 @@ pub fn write(results: Study, detail: Detail) -> Text {
   }
 
   if results.effect is some(overall) { sections.push("Verdict: {judgment(overall, :today)}") }
+  joined(sections)
+}
+
+fn joined(sections: [Text]) -> Text {
+  claim every text in sections { result.contains(text) }
+
+  proof join_has_each(sections)
   sections.join("\n")
+}
+
+proof fn join_has_each(sections: [Text]) {
+  claim every text in sections { sections.join("\n").contains(text) }
+
+  if sections.size > 0 { join_has_each(sections[..sections.size - 1]) }
 }
 
 const stages: List<Text> = ["before", "after"]
