@@ -100,6 +100,12 @@ pub spec fn Network.has_places_of(self, earlier: Network) -> Bool {
   every id, place in earlier.places { @is_named(id, place.name) }
 }
 
+pub spec fn Network.has_links_of(self, earlier: Network) -> Bool {
+  earlier.links.size <= @links.size and every id, link in earlier.links {
+    @links[id].road == link.road and @links[id].from == link.from and @links[id].to == link.to
+  }
+}
+
 pub spec fn Network.is_open(self, link: Int) -> Bool {
   0 <= link < @links.size and @links[link].is_open
 }

@@ -60,6 +60,9 @@ pub fn Town.network_with(self, proposal: Str) -> Network {
   // The town's trips are between the same places in it.
   claim if succeeds { result.has_places_of(@network) }
 
+  // Each of the town's links keeps its id, which is how the two networks are compared.
+  claim if succeeds { result.has_links_of(@network) }
+
   var proposed = copy self
   proposed.apply_all(proposal, is_proposal: true)
   proposed.network
@@ -103,6 +106,7 @@ fn Town.apply_all(edit self, text: Str, is_proposal: Bool) {
   }
 
   claim @network.has_places_of(old @network)
+  claim @network.has_links_of(old @network)
 
   // A line that can't be read is never passed over.
   claim if succeeds {
@@ -172,6 +176,7 @@ fn Town.apply(edit self, line: Statement) {
   claim if succeeds { @names_only_its_roads() }
   claim if succeeds { @has_trips_of_lines() }
   claim @network.has_places_of(old @network)
+  claim @network.has_links_of(old @network)
 
   @lines = proof_only(@lines + [line])
   match line {
