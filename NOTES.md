@@ -1,21 +1,7 @@
 # Notes
 
 ## Open questions about the spec
-- **Is a U-turn a possible turn?** The spec only rules out banned turns, so a U-turn is allowed
-  wherever it isn't banned. Drivers may use one to get around a banned turn, as 300 do in
-  examples/millford.town. The alternative is to ban every U-turn that isn't allowed by a line.
-- **How is a change judged when it alters who can travel at all?** Cutting trips off lowers the
-  total, and connecting new ones raises it. So only trips with a route both before and after are
-  compared, the others are counted separately, and a change that cuts off any trip never "helps".
-- **Which change is to blame when a proposal has several?** A widened road or a lifted ban only
-  counts toward the whole, so its harm can be hidden.
-- **Which changes can be inconclusive?** The changes in total travel time: the proposal's, each
-  added road's, and the gap to ideal routing. Single roads and journeys are shown before and after,
-  with no error and no verdict. After a warning or with a loose `--tolerance`, their differences
-  may be just the solver's error.
-- **Do towns with many equally quick routes have to settle in the default rounds?** Large grids of
-  like blocks don't, nor do some towns with roads at many times their capacity. They get a warning
-  and a wider error. A solver that works on roads and not on whole routes should be quicker there.
+None.
 
 ## Rules that must always hold
 1. No route uses a closed road or a banned turn.
@@ -30,6 +16,15 @@
 8. A report warns whenever any solution behind it hasn't settled, whatever the options.
 
 ## Other rules
+The owner has settled these:
+- A U-turn is allowed unless it's banned, so drivers may use one to get around a banned turn.
+- Time is compared only for trips that have a route both times. The others are counted separately.
+- A widened road or a lifted ban counts only toward the whole, since one scheme may change hundreds.
+- Single roads and journeys are shown with no error and no verdict.
+- Large grids of like blocks and heavily overloaded towns may need more than the default rounds. The
+  warning and the wider error are enough.
+
+The rest:
 - Trips are whole numbers, and lines for the same two places add up. A pair with no trips isn't shown.
 - A place that no road touches is no mistake. Its trips are listed as having no route.
 - A line with 0 trips touches no place, so a place that only it names is still new in a proposal.
