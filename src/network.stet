@@ -64,7 +64,7 @@ pub fn Network.allow_turn(edit self, link: LinkId, next: LinkId) {
 }
 
 pub fn Network.set_bans(edit self, link: LinkId, take banned_next: List<LinkId>) {
-  require every next in banned_next { next < @links.size }
+  proved require every next in banned_next { next < @links.size }
 
   @links[link].banned_next = banned_next
 }

@@ -154,6 +154,7 @@ fn without_road(before: Network, after: Network, road: Text) -> Network {
 // Returns today's network, plus the directions of this road that the change opens. The change's
 // other new links keep their ids, but are closed.
 fn with_road_alone(before: Network, after: Network, road: Text) -> Network {
+  require before.links.size <= after.links.size
   claim result.places == after.places and result.links.size == after.links.size
   claim every id, link in result.links {
     link.from == after.links[id].from and link.to == after.links[id].to
