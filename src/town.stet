@@ -115,6 +115,7 @@ fn Town.apply_all(edit self, text: Str, is_proposal: Bool) {
 
   lines = lines_of(text)
   for index, line in lines {
+    // The town so far is just what the earlier lines describe.
     invariant identical(@lines, old @lines + meaning.statements(lines[..index]))
     invariant @is_as_described()
 
