@@ -4,16 +4,19 @@
 None.
 
 ## Rules that must always hold
-1. No route uses a closed road or a banned turn.
+1. No route, selfish or ideal, uses a closed road, makes a banned turn or U-turn, or passes a place
+   that's closed to through traffic.
 2. No trip is lost. Each one is on a route, or is listed with its exact count as having none, and
    it's only listed if there really is none.
-3. When the report says that traffic has settled, nobody can find a faster route.
-4. The true total travel time is within the error that the report gives.
+3. When the report says that traffic has settled, nobody can find a faster route, with junction time
+   counted.
+4. The true total travel time, on roads and at junctions, is within the error that the report gives.
 5. A change smaller than that error is reported as inconclusive, never as better or worse.
 6. An added road that makes total travel worse by more than the error, alone or with the rest of the
    proposal in place, is flagged. A change that cuts trips off is never said to help.
 7. A road that's judged alone gets no help from a closed road or a banned turn.
 8. A report warns whenever any solution behind it hasn't settled, whatever the options.
+9. Every pass counts exactly once in its junction's flow, and once in its trip's time.
 
 ## Other rules
 The owner has settled these:
@@ -26,17 +29,19 @@ The owner has settled these:
 
 The rest:
 - Trips are whole numbers, and lines for the same two places add up. A pair with no trips isn't shown.
-- A place that no road touches is no mistake. Its trips are listed as having no route.
+- A `trips` line may name a place that no road touches. Those trips are listed as having no route.
 - A line with 0 trips touches no place, so a place that only it names is still new in a proposal.
 - A trip that starts and ends at the same place counts as having a route, and takes no time.
-- Routes may pass through any place, including a neighborhood.
+- Routes may pass through any place, including a neighborhood, unless `ban through` closes it.
 - Lines take effect in order, so a road has to come before a line that names it.
 - Lines end with LF or CR LF. Any other line break within a line is a mistake, even in a comment.
 - Names are matched exactly, including their case. Each road has its own name, and joins two
   different places.
-- `ban A onto A at P` bans a U-turn.
+- Going back by a different road, such as the other half of a pair of one-way roads, isn't a U-turn.
 - Whether one added road is the whole proposal goes by the town that results, and not by the lines.
-  So a change that's undone doesn't count, and nor does a road that's built and left closed.
+  So a change that's undone doesn't count, and nor does a road that's built and left closed, a
+  `ban` or `allow` that leaves the same turns banned, or a `junction` line that repeats today's
+  settings, even if it writes out a default.
 - Where several ways of dividing the trips are equally quick, the report shows one of them.
 - A `value ± error` has two decimal places, or as many more as it takes to show that the value
   exceeds its error, if it does. The error is rounded up, and covers the rounding of the value.
