@@ -345,6 +345,9 @@ test "a road isn't judged alone as well if it's the whole proposal" with scenari
     ("{shortcut.replace("->", "<->")}close Shortcut from South", false),
     ("{shortcut}road Spare Work -> Home minutes 1 capacity 9\nclose Spare", false),
     ("{shortcut}allow Lane onto Lane at Farm\nban Lane onto Lane at Farm", false),
+    ("road Spur Work <-> End minutes 1 capacity 9\nban through at End", false),
+    ("{shortcut}ban through at Home", false),  // No road leads there, so it has no turns.
+    ("{shortcut}ban through at North", true),
     ("open Track\nchange Track minutes 2", true),
     ("{shortcut}close Lane", true),
     ("{shortcut}open Track", true),
@@ -441,6 +444,125 @@ test "a road that connects trips has the right words in each section" with scena
 
     """
   expect_report(town, proposal, "--summary", expected)
+}
+
+test "a ban on through traffic covers later roads, and spares trips that start or end there"
+    with scenarios {
+  town = """
+    road Main A -> B minutes 10 capacity 100 delay 0
+    road In A -> Estate minutes 1 capacity 100 delay 0
+    road Out Estate -> B minutes 4 capacity 100 delay 0
+    ban through at Estate
+    trips A -> B 50
+    trips A -> Estate 25
+    trips Estate -> B 30
+    """
+  proposal = """
+    road New Estate -> B minutes 2 capacity 100 delay 0
+    allow In onto New at Estate
+    """
+  expected = """
+    Routes before the change
+    From    To      Trips  Minutes  Roads
+    A       B        50.0    10.00  Main
+    A       Estate   25.0     1.00  In
+    Estate  B        30.0     4.00  Out
+
+    Routes after the change
+    From    To      Trips  Minutes  Roads
+    A       B        50.0    10.00  Main
+    A       Estate   25.0     1.00  In
+    Estate  B        30.0     2.00  New
+
+    Every trip has a route.
+
+    Totals (times in minutes)
+                                                 before                       after
+    Trips with a route                              105                         105
+    Trips with no route                               0                           0
+    Total travel time                     645.00 ± 0.01               585.00 ± 0.01
+    With ideal routing                    645.00 ± 0.01               585.00 ± 0.01
+    Lost to selfish routing  inconclusive (0.00 ± 0.01)  inconclusive (0.00 ± 0.01)
+
+    Each added road, with the rest of the proposal in place
+    New: BETTER
+      Total travel time falls by 60.00 ± 0.01 minutes (9.30%).
+
+    Verdict: BETTER
+      Total travel time falls by 60.00 ± 0.01 minutes (9.30%).
+
+    """
+  expect_report(town, proposal, "--summary --routes", expected)
+}
+
+test "lifting a ban on through traffic keeps the other bans, and a new one can cut trips off"
+    with scenarios {
+  town = """
+    road One A -> P minutes 1 capacity 100 delay 0
+    road Two P -> B minutes 1 capacity 100 delay 0
+    road Three P -> C minutes 1 capacity 100 delay 0
+    road Four A -> Q minutes 2 capacity 100 delay 0
+    road Five Q -> D minutes 2 capacity 100 delay 0
+    road Slow A -> B minutes 6 capacity 100 delay 0
+    road Slower A -> C minutes 7 capacity 100 delay 0
+    ban One onto Three at P
+    ban through at P
+    trips A -> B 10
+    trips A -> C 20
+    trips A -> D 37
+    trips A -> Q 5
+    """
+  proposal = """
+    allow through at P
+    ban through at Q
+    """
+  expected = """
+    Routes before the change
+    From  To  Trips  Minutes  Roads
+    A     B    10.0     6.00  Slow
+    A     C    20.0     7.00  Slower
+    A     D    37.0     4.00  Four > Five
+    A     Q     5.0     2.00  Four
+
+    Routes after the change
+    From  To  Trips  Minutes  Roads
+    A     B    10.0     2.00  One > Two
+    A     C    20.0     7.00  Slower
+    A     Q     5.0     2.00  Four
+
+    Trips with no possible route
+               Trips  Trips
+    From  To  before  after
+    A     D        0     37
+
+    Totals (times in minutes)
+                                                 before                       after
+    Trips with a route                               72                          35
+    Trips with no route                               0                          37
+    Total travel time                     358.00 ± 0.01               170.00 ± 0.01
+    With ideal routing                    358.00 ± 0.01               170.00 ± 0.01
+    Lost to selfish routing  inconclusive (0.00 ± 0.01)  inconclusive (0.00 ± 0.01)
+
+    Verdict: CUTS OFF 37 trips that had a route
+      For the 35 trips with a route either way:
+      Total travel time falls by 40.00 ± 0.01 minutes (19.05%).
+
+    """
+  expect_report(town, proposal, "--summary --routes", expected)
+}
+
+test "a ban at a misspelled place is a mistake" with scenarios {
+  town = """
+    road High Mill <-> Market minutes 4 capacity 100 delay 0
+    ban through at Markte
+    trips Mill -> Market 10
+    """
+  with_town(town, () => {
+    expect run_command("town") == CommandResult {
+      exit_code: 1,
+      stderr: "traffic: town:2: no road touches \"Markte\" before this line\n",
+    }
+  })
 }
 
 test "a misspelled place gets a warning" with scenarios {

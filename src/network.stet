@@ -1,5 +1,6 @@
 // The road network, and what makes a route legal on it.
 import ./curve { Curve }
+import ./through { ThroughBans }
 
 // Positions in `Network.places` and `Network.links`.
 pub type PlaceId = Size
@@ -19,7 +20,11 @@ pub data Link {
 }
 
 // Places and links are never removed, so an id means the same before and after a proposed change.
-pub type Network { pub readonly places: List<Place>, pub readonly links: List<Link> }
+pub type Network {
+  pub readonly places: List<Place>,
+  pub readonly links: List<Link>,
+  pub through_bans: ThroughBans = ThroughBans {},
+}
   // A place's exits are exactly the links that start there.
   claim every id, link in @links {
     link.from < @places.size and @places[link.from].exits.has(id)
@@ -69,7 +74,14 @@ pub fn Network.set_bans(edit self, link: LinkId, take banned_next: List<LinkId>)
   @links[link].banned_next = banned_next
 }
 
-// The order in which turns were banned doesn't matter.
+// Whether any kind of ban covers the turn from one link onto another that starts at its end.
+pub fn Network.bans(self, link: LinkId, next: LinkId) -> Bool {
+  require link < @links.size
+
+  @links[link].banned_next.has(next) or @through_bans.cover(link, next, at: @links[link].to)
+}
+
+// It doesn't matter how a turn came to be banned.
 pub fn Network.has_same_links(self, other: Network) -> Bool {
   claim result
     == (@links.size == other.links.size and every id, link in @links {
@@ -77,14 +89,14 @@ pub fn Network.has_same_links(self, other: Network) -> Bool {
       (link.road, link.from, link.to) == (twin.road, twin.from, twin.to)
         and link.curve == twin.curve
         and link.is_open == twin.is_open
-        and every next: LinkId { link.banned_next.has(next) == twin.banned_next.has(next) }
+        and every next in @places[link.to].exits { @bans(id, next) == other.bans(id, next) }
     })
 
   if @links.size != other.links.size { return false }
   for id, link in @links {
     twin = other.links[id]
     if (Link { ..link, banned_next: twin.banned_next }) != twin { return false }
-    if Set.of(link.banned_next) != Set.of(twin.banned_next) { return false }
+    if @places[link.to].exits.any(next => @bans(id, next) != other.bans(id, next)) { return false }
   }
 
   true
@@ -110,13 +122,14 @@ pub spec fn Network.is_open(self, link: Int) -> Bool {
   0 <= link < @links.size and @links[link].is_open
 }
 
-// Whether a driver on `link` may go on to `next`: both are open, they meet, and the turn isn't
-// banned.
+// Whether a driver on `link` may go on to `next`: both are open, they meet, the turn isn't banned,
+// and the place isn't closed to through traffic.
 pub spec fn Network.may_turn(self, link: Int, next: Int) -> Bool {
   @is_open(link)
     and @is_open(next)
     and @links[link].to == @links[next].from
     and not @links[link].banned_next.has(next)
+    and not @through_bans.cover(link, next, at: @links[link].to)
 }
 
 // Whether these links lead from one place to the other, with no closed road and no banned turn. A

@@ -15,16 +15,19 @@ fn report_on(text: Str, proposal: Str) -> Text {
 }
 
 test "a report has the model's routes, stranded trips and verdicts" (seed: u32) {
-  var rng = random.new(seed), today = Network.new()
+  var rng = random.new(seed), today = Network.new(), rules = List<Rule>()
   for place in 0..place_count { _ = today.add_place("P{place}") }
   trip_lines = samples.random_demands(edit rng, today)
   var text = ""
   for line in trip_lines {
-    text.add(random_lines(edit rng, edit today) + "trips P{line.from} -> P{line.to} {line.trips}\n")
+    text.add(
+      random_lines(edit rng, edit today, edit rules)
+        + "trips P{line.from} -> P{line.to} {line.trips}\n"
+    )
   }
 
   var proposed = copy today
-  proposal = random_lines(edit rng, edit proposed)
+  proposal = random_lines(edit rng, edit proposed, edit rules)
   report = report_on(text, proposal)
 
   expect_routes(rows_under(report, "Routes before")[1..], today, trip_lines)
@@ -48,12 +51,14 @@ test "a report has the model's routes, stranded trips and verdicts" (seed: u32) 
 }
 
 test "each new place that only one road touches gets a warning, and no other does" (seed: u32) {
-  var rng = random.new(seed), today = Network.new()
+  var rng = random.new(seed), today = Network.new(), rules = List<Rule>()
   for place in 0..8 { _ = today.add_place("P{place}") }  // The town's file names only some of them.
   line = Demand { from: rng.below(8), to: rng.below(8), trips: rng.below(3) }
-  text = random_lines(edit rng, edit today) + "trips P{line.from} -> P{line.to} {line.trips}\n"
+  text = random_lines(edit rng, edit today, edit rules)
+    + "trips P{line.from} -> P{line.to} {line.trips}\n"
   var proposed = copy today
-  proposal = random_lines(edit rng, edit proposed) + random_lines(edit rng, edit proposed)
+  proposal = random_lines(edit rng, edit proposed, edit rules)
+    + random_lines(edit rng, edit proposed, edit rules)
   expect report_on(text, proposal).lines().filter(said => said.starts_with("Warning")).join("\n")
     == plain_warnings(today, proposed, [line]).join("\n")
 }
@@ -102,20 +107,46 @@ test "every figure in a report is a number, however extreme the roads" (
   }
 }
 
+// A `ban` or an `allow` line.
+data Rule { scope: Scope, is_allowed: Bool }
+type Scope = turn(LinkId, LinkId) | through(PlaceId)
+
+// Whether the last of the rules that have any of these scopes is a ban.
+fn ends_in_ban(rules: [Rule], scopes: [Scope]) -> Bool {
+  rules.last_where(rule => scopes.has(rule.scope))?.is_allowed == false
+}
+
+// The model lists every banned turn with its link, whichever kind of line banned it.
+fn apply_rules(edit network: Network, rules: [Rule]) {
+  for id, link in copy network.links {
+    for next in copy network.places[link.to].exits {
+      if ends_in_ban(rules, [:through(link.to)]) or ends_in_ban(rules, [:turn(id, next)]) {
+        network.ban_turn(id, next)
+      } else {
+        network.allow_turn(id, next)
+      }
+    }
+  }
+}
+
 // Makes a few changes to the network, and returns the lines that ask for them.
-fn random_lines(edit rng: random.Rng, edit network: Network) -> Text {
+fn random_lines(edit rng: random.Rng, edit network: Network, edit rules: List<Rule>) -> Text {
   var text = ""
   for _ in 0..rng.below(8) {
     is_new = network.links.is_empty() or rng.chance(0.3)
     line = if is_new {
       random_road(edit rng, edit network)
     } else {
-      random_change(edit rng, edit network)
+      random_change(edit rng, edit network, edit rules)
     }
 
     text.add("{line}\n")
+    if rng.chance(0.15) {
+      text.add("{random_place_rule(edit rng, network, edit rules)}\n")
+    }
   }
 
+  apply_rules(edit network, rules)
   text
 }
 
@@ -129,7 +160,18 @@ fn random_road(edit rng: random.Rng, edit network: Network) -> Text {
   "road {road} P{from} {arrow} P{to} minutes {curve.minutes} capacity 1 delay 0"
 }
 
-fn random_change(edit rng: random.Rng, edit network: Network) -> Text {
+fn random_road_end(edit rng: random.Rng, network: Network) -> PlaceId {
+  link = network.links[rng.below(network.links.size)]
+  if rng.chance(0.5) { link.from } else { link.to }
+}
+
+fn random_place_rule(edit rng: random.Rng, network: Network, edit rules: List<Rule>) -> Text {
+  (place, is_allowed) = (random_road_end(edit rng, network), rng.chance(0.5))
+  rules.push(Rule { scope: :through(place), is_allowed })
+  if is_allowed { "allow through at P{place}" } else { "ban through at P{place}" }
+}
+
+fn random_change(edit rng: random.Rng, edit network: Network, edit rules: List<Rule>) -> Text {
   id = rng.below(network.links.size)
   link = network.links[id]
   is_allowed = rng.chance(0.4)
@@ -153,7 +195,7 @@ fn random_change(edit rng: random.Rng, edit network: Network) -> Text {
     }
     else => {
       next = rng.choice(network.places[link.to].exits) else return "# It's a dead end."
-      if is_allowed { network.allow_turn(id, next) } else { network.ban_turn(id, next) }
+      rules.push(Rule { scope: :turn(id, next), is_allowed })
       turn = "{link.road} onto {network.links[next].road} at P{link.to}"
       if is_allowed { "allow {turn}" } else { "ban {turn}" }
     }

@@ -9,7 +9,8 @@ pub table Scale | most_places: Int | most_links: Int | most_demands: Int {
   large         | 40               | 160             | 25
 }
 
-// It has parallel roads, closed roads, banned turns and roads that never slow down.
+// It has parallel roads, closed roads, banned turns, places that are closed to through traffic and
+// roads that never slow down.
 pub fn random_network(edit rng: random.Rng, scale: Scale = :small) -> Network {
   var network = Network.new()
   place_count = 2 + rng.below(scale.most_places - 1)
@@ -25,6 +26,10 @@ pub fn random_network(edit rng: random.Rng, scale: Scale = :small) -> Network {
     for next in copy network.places[link.to].exits {
       if rng.chance(0.25) { network.ban_turn(id, next) }
     }
+  }
+
+  if rng.chance(0.3) {
+    for _ in 0..=place_count / 10 { network.through_bans.places.add(rng.below(place_count)) }
   }
 
   network
@@ -85,6 +90,7 @@ pub fn is_legal(network: Network, from: PlaceId, to: PlaceId, route: [LinkId]) -
     link = network.links[id]
     if link.from != place or not link.is_open { return false }
     if step > 0 and network.links[route[step - 1]].banned_next.has(id) { return false }
+    if step > 0 and network.through_bans.places.has(place) { return false }
     place = link.to
   }
 
@@ -101,6 +107,7 @@ pub fn least_cost(network: Network, costs: [F64], from: PlaceId, to: PlaceId) ->
     for id, link in network.links {
       if not link.is_open { continue }
       if link.from == from { best[id] = costs[id] }
+      if network.through_bans.places.has(link.from) { continue }
       for previous_id, previous in network.links {
         if previous.to == link.from and not previous.banned_next.has(id) {
           best[id] = min(best[id], best[previous_id] + costs[id])

@@ -136,7 +136,7 @@ fn take_turns(
   link = network.links[arrival.link]
   for next in network.places[link.to].exits {
     if entries[next] is not :unreached { continue }
-    if not network.links[next].is_open or link.banned_next.has(next) { continue }
+    if not network.links[next].is_open or network.bans(arrival.link, next) { continue }
     entries[next] = :after(arrival.link)
     enqueue(edit queue, Arrival { cost: arrival.cost + costs[next], link: next })
   }

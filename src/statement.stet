@@ -10,6 +10,7 @@ pub type Statement =
   | open(Stretch)
   | ban(Turn)
   | allow(Turn)
+  | through(at: Text, is_banned: Bool)
   | trips(from: Text, to: Text, count: Trips)
 
 pub data Road { name: Text, from: Text, to: Text, is_two_way: Bool, settings: Settings }
@@ -33,8 +34,8 @@ table Keyword | form: Str {
   change      | "change ROAD [from PLACE], and then a new minutes, capacity, delay or power"
   close       | "close ROAD [from PLACE]"
   open        | "open ROAD [from PLACE]"
-  ban         | "ban ROAD onto ROAD at PLACE"
-  allow       | "allow ROAD onto ROAD at PLACE"
+  ban         | "ban ROAD onto ROAD at PLACE, or ban through at PLACE"
+  allow       | "allow ROAD onto ROAD at PLACE, or allow through at PLACE"
   trips       | "trips PLACE -> PLACE COUNT"
 }
 
@@ -87,8 +88,8 @@ fn parse_rest(keyword: Keyword, words: [Str]) -> Statement? {
     }
     :close => :close(try parse_stretch(words))
     :open => :open(try parse_stretch(words))
-    :ban => :ban(try parse_turn(words))
-    :allow => :allow(try parse_turn(words))
+    :ban => parse_ban(words, is_banned: true)
+    :allow => parse_ban(words, is_banned: false)
     :trips => {
       [from, "->", to, count] = words else return none
       :trips(from, to, parse_trips(count))
@@ -104,9 +105,16 @@ fn parse_stretch(words: [Str]) -> Stretch? {
   }
 }
 
-fn parse_turn(words: [Str]) -> Turn? {
-  [road, "onto", onto, "at", at] = words else return none
-  Turn { road, onto, at }
+// Only a single turn has five words, so its roads may have any names.
+fn parse_ban(words: [Str], is_banned: Bool) -> Statement? {
+  match words {
+    [road, "onto", onto, "at", at] => {
+      turn = Turn { road, onto, at }
+      if is_banned { :ban(turn) } else { :allow(turn) }
+    }
+    ["through", "at", at] => :through(at, is_banned)
+    else => none
+  }
 }
 
 fn parse_trips(word: Str) -> Trips {

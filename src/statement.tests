@@ -20,9 +20,16 @@ test "each kind of line is read" {
   expect parse("open A from B") == :open(Stretch { road: "A", from: "B" })
   expect parse("ban A onto B at C") == :ban(Turn { road: "A", onto: "B", at: "C" })
   expect parse("allow A onto B at C") == :allow(Turn { road: "A", onto: "B", at: "C" })
+  expect parse("ban through at C") == :through("C", true)
+  expect parse("allow through at C") == :through("C", false)
   expect parse("trips Café -> Gate#2 9007199254740993")
     == :trips("Café", "Gate#2", 9007199254740993)
   expect parse(each("", "  ", ` # a "comment`)) is none
+}
+
+test "a road may be named like a kind of ban" {
+  name = each("through", "at")
+  expect parse("ban {name} onto {name} at C") == :ban(Turn { road: name, onto: name, at: "C" })
 }
 
 test "a line of the wrong form says what was expected" {
@@ -30,7 +37,8 @@ test "a line of the wrong form says what was expected" {
   expect mistake_in("road A B to C").starts_with("expected road NAME")
   expect mistake_in("change A from B").starts_with("expected change ROAD")
   expect mistake_in("close High St") == "expected close ROAD [from PLACE]"
-  expect mistake_in("ban A onto B") == "expected ban ROAD onto ROAD at PLACE"
+  expect mistake_in("ban A onto B")
+    == "expected ban ROAD onto ROAD at PLACE, or ban through at PLACE"
   expect mistake_in("trips A <-> B 5") == "expected trips PLACE -> PLACE COUNT"
   expect mistake_in("change A lanes 2") == `expected minutes, capacity, delay or power, not "lanes"`
   expect mistake_in("change A delay 1 delay 2") == "delay is given twice"

@@ -5,6 +5,7 @@ import ./estimate { Estimate }
 import ./network { Link, LinkId, Network }
 import ./outcome { Outcome }
 import ./solver { Limits, accounts_for }
+import ./through { ThroughBans }
 import ./town { Demand }
 
 pub data Study {
@@ -186,8 +187,14 @@ fn with_road_alone(before: Network, after: Network, road: Text) -> Network {
   }
 
   var network = copy after
+  network.through_bans = ThroughBans {
+    places: before.through_bans.places,
+    places_for_added: after.through_bans.places,
+  }
+
   for id, link in after.links {
     if not stays_as_today(before, after, road, id) {
+      network.through_bans.added_links.add(id)
       network.set_open(id, link.is_open and link.road == road)
       continue
     }

@@ -44,6 +44,10 @@ test "a road that's judged alone gets no help from a closed road or a banned tur
     ("close Middle", "open Middle", Verdict.inconclusive),
     ("ban Middle onto Last at C", "allow Middle onto Last at C", Verdict.inconclusive),
     ("", "ban First onto Middle at B\nchange Slow minutes 50", Verdict.inconclusive),
+    ("ban through at C", "allow through at C", Verdict.inconclusive),
+    ("", "ban through at B\nchange Slow minutes 50", Verdict.inconclusive),
+    ("ban through at B", "allow through at B\nchange Slow minutes 50", Verdict.better),
+    ("", "ban through at C", Verdict.better),
     ("", "close Middle", Verdict.better),
     ("", "ban Middle onto Last at C", Verdict.better),
   )

@@ -13,6 +13,7 @@ pub type Town {
   trips: Map<(PlaceId, PlaceId), Trips> = Map(),
   places: Map<Text, PlaceId> = Map(),
   roads: Map<Text, List<LinkId>> = Map(),
+  road_ends: Set<PlaceId> = Set(),
   pub readonly lines: ProofOnly<List<Statement>> = proof_only([]),  // all that it was built from
 }
   claim @total_trips == @trips.values().sum()
@@ -195,6 +196,7 @@ fn Town.apply(edit self, line: Statement) {
       (link, next) = @links_of_turn(turn)
       @network.allow_turn(link, next)
     }
+    :through(at, is_banned) => @set_through(@road_end_named(at), is_banned)
     :trips(from, to, count) => @add_trips(from, to, count)
   }
 }
@@ -216,6 +218,11 @@ fn Town.set_open(edit self, stretch: Stretch, is_open: Bool) {
 
     @network.set_open(link, is_open)
   }
+}
+
+fn Town.set_through(edit self, place: PlaceId, is_banned: Bool) {
+  edit places = @network.through_bans.places
+  if is_banned { places.add(place) } else { places.swap_remove(place) }
 }
 
 fn changed(curve: Curve, settings: Settings) -> Curve {
@@ -245,6 +252,7 @@ fn Town.add_road(edit self, road: Road) {
   var links: List<LinkId> = [@network.add_link(road.name, from, to, curve)]
   if road.is_two_way { links.push(@network.add_link(road.name, to, from, curve)) }
   @roads[road.name] = links
+  @road_ends.extend([from, to])
 }
 
 // A place that no road reaches is no mistake, since a proposal may connect it.
@@ -267,6 +275,11 @@ fn Town.place_named(edit self, name: Str) -> PlaceId {
   place = @network.add_place(name)
   @places[name] = place
   place
+}
+
+fn Town.road_end_named(self, name: Str) -> PlaceId {
+  if @places.get(name) is some(place) and @road_ends.has(place) { return place }
+  fail Mistake { message: "no road touches \"{name}\" before this line" }
 }
 
 fn Town.road_named(self, name: Str) -> [LinkId] {

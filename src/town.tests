@@ -96,6 +96,14 @@ test "a line that doesn't fit the town is refused, with its number" {
     == "4: the trips add up to more than 9223372036854775807"
 }
 
+test "a line about a place needs an earlier road that touches it, open or closed" {
+  line = each("ban through at Farm", "allow through at Farm")
+  lane = "road Lane {each("Quay -> Farm", "Farm -> Quay")} minutes 1 capacity 1"
+  earlier = each("", "trips Mill -> Farm 5")
+  expect mistake_in("{earlier}\n{line}\n{lane}") == `4: no road touches "Farm" before this line`
+  expect mistake_in("{lane}\nclose Lane\n{line}") == "no mistake"
+}
+
 test "a proposal changes the town's roads, and keeps their ids and its bans" {
   today = parse(streets + "ban High onto Low at Market")
   links = today.network_with("road New Quay -> Farm minutes 1 capacity 9\nclose Low").links
