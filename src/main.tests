@@ -347,6 +347,9 @@ test "a road isn't judged alone as well if it's the whole proposal" with scenari
     ("{shortcut}allow Lane onto Lane at Farm\nban Lane onto Lane at Farm", false),
     ("road Spur Work <-> End minutes 1 capacity 9\nban through at End", false),
     ("{shortcut}ban through at Home", false),  // No road leads there, so it has no turns.
+    ("{shortcut}allow u-turns\nban Lane onto Lane at Farm", false),
+    ("{shortcut.replace("->", "<->")}ban u-turns at North", false),
+    ("{shortcut}ban u-turns", true),
     ("{shortcut}ban through at North", true),
     ("open Track\nchange Track minutes 2", true),
     ("{shortcut}close Lane", true),
@@ -563,6 +566,49 @@ test "a ban at a misspelled place is a mistake" with scenarios {
       stderr: "traffic: town:2: no road touches \"Markte\" before this line\n",
     }
   })
+}
+
+test "the last line that covers a U-turn decides" with scenarios {
+  town = """
+    ban u-turns
+    road In A -> Cross minutes 1 capacity 100 delay 0
+    road Out Cross -> B minutes 1 capacity 100 delay 0
+    road Near Cross <-> P minutes 1 capacity 100 delay 0
+    road Mid Cross <-> Q minutes 2 capacity 100 delay 0
+    road Far Cross <-> Circle minutes 3 capacity 100 delay 0
+    ban In onto Out at Cross
+    allow Near onto Near at P
+    ban u-turns at P
+    allow u-turns at Circle
+    trips A -> B 40
+    """
+  proposal = """
+    allow Mid onto Mid at Q
+    """
+  expected = """
+    Routes before the change
+    From  To  Trips  Minutes  Roads
+    A     B    40.0     8.00  In > Far > Far > Out
+
+    Routes after the change
+    From  To  Trips  Minutes  Roads
+    A     B    40.0     6.00  In > Mid > Mid > Out
+
+    Every trip has a route.
+
+    Totals (times in minutes)
+                                                 before                       after
+    Trips with a route                               40                          40
+    Trips with no route                               0                           0
+    Total travel time                     320.00 ± 0.01               240.00 ± 0.01
+    With ideal routing                    320.00 ± 0.01               240.00 ± 0.01
+    Lost to selfish routing  inconclusive (0.00 ± 0.01)  inconclusive (0.00 ± 0.01)
+
+    Verdict: BETTER
+      Total travel time falls by 80.00 ± 0.01 minutes (25.00%).
+
+    """
+  expect_report(town, proposal, "--summary --routes", expected)
 }
 
 test "a misspelled place gets a warning" with scenarios {

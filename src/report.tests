@@ -50,6 +50,23 @@ test "a report has the model's routes, stranded trips and verdicts" (seed: u32) 
     == findings.join("\n")
 }
 
+// Few fastest routes need a U-turn, so this looks at every turn.
+test "just the model's turns are banned, in a town and in a proposal" (seed: u32) {
+  var rng = random.new(seed), model = Network.new(), rules = List<Rule>(), text = ""
+  for place in 0..place_count { _ = model.add_place("P{place}") }
+  for _ in 0..5 {
+    proposal = random_lines(edit rng, edit model, edit rules)
+    network = town.parse(text).network_with(proposal)
+    for id, link in model.links {
+      for next in model.places[link.to].exits {
+        expect network.bans(id, next) == link.banned_next.has(next)
+      }
+    }
+
+    text.add(proposal)
+  }
+}
+
 test "each new place that only one road touches gets a warning, and no other does" (seed: u32) {
   var rng = random.new(seed), today = Network.new(), rules = List<Rule>()
   for place in 0..8 { _ = today.add_place("P{place}") }  // The town's file names only some of them.
@@ -109,7 +126,7 @@ test "every figure in a report is a number, however extreme the roads" (
 
 // A `ban` or an `allow` line.
 data Rule { scope: Scope, is_allowed: Bool }
-type Scope = turn(LinkId, LinkId) | through(PlaceId)
+type Scope = turn(LinkId, LinkId) | through(PlaceId) | u_turns_at(PlaceId) | all_u_turns
 
 // Whether the last of the rules that have any of these scopes is a ban.
 fn ends_in_ban(rules: [Rule], scopes: [Scope]) -> Bool {
@@ -120,7 +137,9 @@ fn ends_in_ban(rules: [Rule], scopes: [Scope]) -> Bool {
 fn apply_rules(edit network: Network, rules: [Rule]) {
   for id, link in copy network.links {
     for next in copy network.places[link.to].exits {
-      if ends_in_ban(rules, [:through(link.to)]) or ends_in_ban(rules, [:turn(id, next)]) {
+      var scopes: List<Scope> = [:turn(id, next)]
+      if network.links[next].road == link.road { scopes += [:u_turns_at(link.to), :all_u_turns] }
+      if ends_in_ban(rules, [:through(link.to)]) or ends_in_ban(rules, scopes) {
         network.ban_turn(id, next)
       } else {
         network.allow_turn(id, next)
@@ -141,7 +160,7 @@ fn random_lines(edit rng: random.Rng, edit network: Network, edit rules: List<Ru
     }
 
     text.add("{line}\n")
-    if rng.chance(0.15) {
+    if rng.chance(0.3) {
       text.add("{random_place_rule(edit rng, network, edit rules)}\n")
     }
   }
@@ -167,8 +186,14 @@ fn random_road_end(edit rng: random.Rng, network: Network) -> PlaceId {
 
 fn random_place_rule(edit rng: random.Rng, network: Network, edit rules: List<Rule>) -> Text {
   (place, is_allowed) = (random_road_end(edit rng, network), rng.chance(0.5))
-  rules.push(Rule { scope: :through(place), is_allowed })
-  if is_allowed { "allow through at P{place}" } else { "ban through at P{place}" }
+  (scope, words) = match rng.below(4) {
+    0 => (Scope.all_u_turns, "u-turns")
+    1 => (Scope.u_turns_at(place), "u-turns at P{place}")
+    else => (Scope.through(place), "through at P{place}")
+  }
+
+  rules.push(Rule { scope, is_allowed })
+  if is_allowed { "allow {words}" } else { "ban {words}" }
 }
 
 fn random_change(edit rng: random.Rng, edit network: Network, edit rules: List<Rule>) -> Text {

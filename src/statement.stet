@@ -11,6 +11,7 @@ pub type Statement =
   | ban(Turn)
   | allow(Turn)
   | through(at: Text, is_banned: Bool)
+  | u_turns(at: Text?, is_banned: Bool)  // With no place, it covers them all.
   | trips(from: Text, to: Text, count: Trips)
 
 pub data Road { name: Text, from: Text, to: Text, is_two_way: Bool, settings: Settings }
@@ -34,8 +35,8 @@ table Keyword | form: Str {
   change      | "change ROAD [from PLACE], and then a new minutes, capacity, delay or power"
   close       | "close ROAD [from PLACE]"
   open        | "open ROAD [from PLACE]"
-  ban         | "ban ROAD onto ROAD at PLACE, or ban through at PLACE"
-  allow       | "allow ROAD onto ROAD at PLACE, or allow through at PLACE"
+  ban         | "ban ROAD onto ROAD at PLACE, ban through at PLACE, or ban u-turns [at PLACE]"
+  allow       | "allow ROAD onto ROAD at PLACE, allow through at PLACE, or allow u-turns [at PLACE]"
   trips       | "trips PLACE -> PLACE COUNT"
 }
 
@@ -113,6 +114,8 @@ fn parse_ban(words: [Str], is_banned: Bool) -> Statement? {
       if is_banned { :ban(turn) } else { :allow(turn) }
     }
     ["through", "at", at] => :through(at, is_banned)
+    ["u-turns", "at", at] => :u_turns(at, is_banned)
+    ["u-turns"] => :u_turns(none, is_banned)
     else => none
   }
 }

@@ -22,13 +22,15 @@ test "each kind of line is read" {
   expect parse("allow A onto B at C") == :allow(Turn { road: "A", onto: "B", at: "C" })
   expect parse("ban through at C") == :through("C", true)
   expect parse("allow through at C") == :through("C", false)
+  expect parse("ban u-turns at C") == :u_turns("C", true)
+  expect parse("allow u-turns") == :u_turns(none, false)
   expect parse("trips Café -> Gate#2 9007199254740993")
     == :trips("Café", "Gate#2", 9007199254740993)
   expect parse(each("", "  ", ` # a "comment`)) is none
 }
 
 test "a road may be named like a kind of ban" {
-  name = each("through", "at")
+  name = each("through", "u-turns", "at")
   expect parse("ban {name} onto {name} at C") == :ban(Turn { road: name, onto: name, at: "C" })
 }
 
@@ -38,7 +40,7 @@ test "a line of the wrong form says what was expected" {
   expect mistake_in("change A from B").starts_with("expected change ROAD")
   expect mistake_in("close High St") == "expected close ROAD [from PLACE]"
   expect mistake_in("ban A onto B")
-    == "expected ban ROAD onto ROAD at PLACE, or ban through at PLACE"
+    == "expected ban ROAD onto ROAD at PLACE, ban through at PLACE, or ban u-turns [at PLACE]"
   expect mistake_in("trips A <-> B 5") == "expected trips PLACE -> PLACE COUNT"
   expect mistake_in("change A lanes 2") == `expected minutes, capacity, delay or power, not "lanes"`
   expect mistake_in("change A delay 1 delay 2") == "delay is given twice"

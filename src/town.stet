@@ -7,6 +7,14 @@ import ./statement { Mistake, Road, Settings, Statement, Stretch, Trips, Turn }
 // All the trips from one place to another.
 pub data Demand { from: PlaceId, to: PlaceId, trips: Trips }
 
+// What the `u-turns` lines so far say about a road that's built next.
+data UTurnBans {
+  places: Map<Text, Bool> = Map(),  // from the lines since the last that covered every place
+  elsewhere: Bool = false,
+}
+
+fn UTurnBans.cover(self, place: Text) -> Bool { @places.get(place) else @elsewhere }
+
 pub type Town {
   pub readonly network: Network = Network.new(),
   pub readonly total_trips: Trips = 0,
@@ -14,6 +22,7 @@ pub type Town {
   places: Map<Text, PlaceId> = Map(),
   roads: Map<Text, List<LinkId>> = Map(),
   road_ends: Set<PlaceId> = Set(),
+  u_turn_bans: UTurnBans = UTurnBans {},
   pub readonly lines: ProofOnly<List<Statement>> = proof_only([]),  // all that it was built from
 }
   claim @total_trips == @trips.values().sum()
@@ -197,6 +206,7 @@ fn Town.apply(edit self, line: Statement) {
       @network.allow_turn(link, next)
     }
     :through(at, is_banned) => @set_through(@road_end_named(at), is_banned)
+    :u_turns(at, is_banned) => @set_u_turns(at, is_banned)
     :trips(from, to, count) => @add_trips(from, to, count)
   }
 }
@@ -225,6 +235,23 @@ fn Town.set_through(edit self, place: PlaceId, is_banned: Bool) {
   if is_banned { places.add(place) } else { places.swap_remove(place) }
 }
 
+fn Town.set_u_turns(edit self, at: Text?, is_banned: Bool) {
+  if at is some(name) {
+    exits = @network.places[@road_end_named(name)].exits
+    for back in exits { @set_u_turn_onto(back, is_banned) }
+    @u_turn_bans.places[name] = is_banned
+  } else {
+    for back in 0..@network.links.size { @set_u_turn_onto(back, is_banned) }
+    @u_turn_bans = UTurnBans { elsewhere: is_banned }
+  }
+}
+
+// A one-way road has no U-turns.
+fn Town.set_u_turn_onto(edit self, back: LinkId, is_banned: Bool) {
+  link = @roads[@network.links[back].road].first_where(other => other != back) else return
+  if is_banned { @network.ban_turn(link, back) } else { @network.allow_turn(link, back) }
+}
+
 fn changed(curve: Curve, settings: Settings) -> Curve {
   Curve {
     minutes: settings.minutes else curve.minutes,
@@ -249,8 +276,15 @@ fn Town.add_road(edit self, road: Road) {
   curve = changed(Curve { minutes, capacity }, road.settings)
   from = @place_named(road.from)
   to = @place_named(road.to)
-  var links: List<LinkId> = [@network.add_link(road.name, from, to, curve)]
-  if road.is_two_way { links.push(@network.add_link(road.name, to, from, curve)) }
+  there = @network.add_link(road.name, from, to, curve)
+  var links: List<LinkId> = [there]
+  if road.is_two_way {
+    back = @network.add_link(road.name, to, from, curve)
+    links.push(back)
+    if @u_turn_bans.cover(road.to) { @network.ban_turn(there, back) }
+    if @u_turn_bans.cover(road.from) { @network.ban_turn(back, there) }
+  }
+
   @roads[road.name] = links
   @road_ends.extend([from, to])
 }

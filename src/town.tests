@@ -41,6 +41,21 @@ test "a ban covers one turn, which may be a U-turn" {
   expect parse(streets + bans + "allow High onto Low at Market").network.links[0].banned_next == []
 }
 
+test "the last line that covers a U-turn decides, for earlier and later roads" {
+  (lines, banned) = each(
+    ("ban u-turns", "High at Market, High at Mill, New at Farm, New at Mill"),
+    ("ban u-turns at Mill", "High at Mill, New at Mill"),
+    ("ban u-turns\nallow u-turns at Mill", "High at Market, New at Farm"),
+    ("ban u-turns at Mill\nallow u-turns", ""),
+    ("ban u-turns at Mill\nallow High onto High at Mill", "New at Mill"),
+    ("ban High onto High at Mill\nallow u-turns at Mill", ""),
+    ("ban High onto Low at Market\nallow u-turns", "Low at Market"),
+  )
+  network = parse(streets + lines).network_with("road New Mill <-> Farm minutes 1 capacity 1")
+  onto = network.links.flat_map(link => link.banned_next.map(next => network.links[next]))
+  expect onto.map(link => "{link.road} at {network.places[link.from].name}").join(", ") == banned
+}
+
 test "trips between the same places add up, and none is too remote to count" {
   town = parse(streets + "trips Mill -> Quay 5\ntrips Farm -> Mill 2\ntrips Mill -> Quay 7")
   expect town.demands()
@@ -97,7 +112,7 @@ test "a line that doesn't fit the town is refused, with its number" {
 }
 
 test "a line about a place needs an earlier road that touches it, open or closed" {
-  line = each("ban through at Farm", "allow through at Farm")
+  line = "{each("ban", "allow")} {each("through", "u-turns")} at Farm"
   lane = "road Lane {each("Quay -> Farm", "Farm -> Quay")} minutes 1 capacity 1"
   earlier = each("", "trips Mill -> Farm 5")
   expect mistake_in("{earlier}\n{line}\n{lane}") == `4: no road touches "Farm" before this line`

@@ -38,6 +38,11 @@ expect_text out 'Island  Market      37     37'
 expect_text out 'New Bridge: BETTER'
 expect_text out 'Park Drive: INCONCLUSIVE'
 
+# Millford's drivers dodge its banned turn by a U-turn, and have no other way to Quay.
+echo 'ban u-turns' > proposal
+expect_exit 0 "$PROGRAM" "$examples/millford.town" proposal
+expect_text out 'Verdict: CUTS OFF 300 trips'
+
 # The most trips that can be counted, on the worst roads that can be described.
 cat > town <<END
 road One A -> B minutes 1000000 capacity 1 delay 1000000 power 10
