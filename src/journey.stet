@@ -29,7 +29,11 @@ pub spec fn Journey.is_within(self, share: F64, network: Network, costs: [F64]) 
   every route in @routes {
     every other: List<LinkId> {
       if network.is_route(@demand.from, @demand.to, other) {
-        saves_at_most(share, route_cost(costs, route.links), route_cost(costs, other))
+        saves_at_most(
+          share,
+          route_cost(network, costs, route.links),
+          route_cost(network, costs, other),
+        )
       }
     }
   }
@@ -92,7 +96,7 @@ fn Journey.shift(edit self, from: Size, to: Size, edit traffic: Traffic, edit sw
   claim @has_only_routes_of(old self)
 
   if @routes[from].shares == 0 { return }
-  switch.set(@routes[from].links, @routes[to].links)
+  switch.set(traffic, @routes[from].links, @routes[to].links)
   trips = traffic.trips_to_switch(switch, @trips_on(@routes[from]))
   shares = @shares_for(trips, @routes[from])
   @routes[from].shares -= shares
@@ -126,14 +130,14 @@ fn Journey.shares_after_trend(self, factor: F64) -> List<Shares> {
   shares
 }
 
-// Adds to `changes` the trips that each link would gain from `follow_trend`.
-pub fn Journey.preview_trend(self, factor: F64, edit changes: [F64]) {
+// Adds to `changes` the trips that each site would gain from `follow_trend`.
+pub fn Journey.preview_trend(self, traffic: Traffic, factor: F64, edit changes: [F64]) {
   if @routes.size < 2 { return }
   for at, shares in @shares_after_trend(factor) {
     route = @routes[at]
     if shares == route.shares { continue }
     trips = F64(shares - route.shares) * @trips_per_share()
-    for link in route.links { changes[link] += trips }
+    traffic.each_site(route.links, site => { changes[site] += trips })
   }
 }
 

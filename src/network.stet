@@ -6,6 +6,10 @@ import ./through { ThroughBans }
 pub type PlaceId = Size
 pub type LinkId = Size
 
+// A site is anything that takes time: each link, under its own id, and then each junction that has
+// settings. Lists of flows and costs have an item for each site.
+pub type SiteId = Size
+
 // A junction or a neighborhood.
 pub data Place { name: Text, exits: List<LinkId> = [] }
 
@@ -23,6 +27,7 @@ pub data Link {
 pub type Network {
   pub readonly places: List<Place>,
   pub readonly links: List<Link>,
+  pub junctions: Map<PlaceId, Curve> = Map(),  // Other places are free to pass.
   pub through_bans: ThroughBans = ThroughBans {},
 }
   // A place's exits are exactly the links that start there.
@@ -72,6 +77,24 @@ pub fn Network.set_bans(edit self, link: LinkId, take banned_next: List<LinkId>)
   proved require every next in banned_next { next < @links.size }
 
   @links[link].banned_next = banned_next
+}
+
+pub fn Network.site_count(self) -> Size { @links.size + @junctions.size }
+
+pub fn Network.site_curves(self) -> List<Curve> {
+  @links.map(link => link.curve) + @junctions.values()
+}
+
+// Returns none if the place is free.
+pub fn Network.junction_at(self, place: PlaceId) -> SiteId? {
+  position = try @junctions.position(place)
+  @links.size + position
+}
+
+// Returns a junction for each time that the route passes one.
+pub fn Network.junctions_on(self, route: [LinkId]) -> List<SiteId> {
+  if route.is_empty() { return [] }
+  route[1..].filter_map(link => @junction_at(@links[link].from))
 }
 
 // Whether any kind of ban covers the turn from one link onto another that starts at its end.
@@ -146,8 +169,17 @@ pub spec fn Network.is_cut_off(self, from: PlaceId, to: PlaceId) -> Bool {
   every route: List<LinkId> { not @is_route(from, to, route) }
 }
 
-// The links' costs are added up in the order that they're driven, and round as floats do.
-pub spec fn route_cost(costs: [F64], route: [LinkId]) -> F64 {
+// Each link counts once, and so does the junction between it and the link before. They're added up
+// in the order that they're driven, and round as floats do.
+pub spec fn route_cost(network: Network, costs: [F64], route: [LinkId]) -> F64 {
   last = route.last() else return 0
-  route_cost(costs, route[..route.size - 1]) + (costs.get(last) else 0)
+  step = if route.size == 1 { costs.get(last) else 0 } else { onward_cost(network, costs, last) }
+  route_cost(network, costs, route[..route.size - 1]) + step
+}
+
+// The cost of passing the place where a link starts, and then driving the link.
+pub spec fn onward_cost(network: Network, costs: [F64], link: Int) -> F64 {
+  start = network.links.get(link)?.from else return 0
+  pass = if network.junction_at(start) is some(site) { costs.get(site) else 0 } else { 0.0 }
+  pass + (costs.get(link) else 0)
 }

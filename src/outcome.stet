@@ -30,7 +30,7 @@ pub fn of(network: Network, demands: [Demand], routing: Routing, limits: Limits)
   })
 
   value = math.exact_sum(journey_minutes)
-  gap = solution.gap.total + value * rounding_share(network, routing) + most_underflow
+  gap = solution.gap.total + value * rounding_share(network, routing) + most_underflow(network)
   error = match routing {
     :selfish =>
       selfish_error(network, solution.flows, gap, demands.sum(demand => F64(demand.trips)))
@@ -42,12 +42,21 @@ pub fn of(network: Network, demands: [Demand], routing: Routing, limits: Limits)
 }
 
 // Near zero, rounding can lose 5e-324 minutes, however small the number is. The largest load, flow
-// and number of links can't multiply that to more than this.
-const most_underflow = 1e-90
+// and number of links can't multiply that to more than 1e-90. Repeated passes multiply a junction's
+// flow, and its total grows with at most the 11th power of that.
+fn most_underflow(network: Network) -> F64 { 1e-90 * F64(most_uses(network).max() else 1).powi(11) }
+
+// Returns how often a route can use each site. None gains by driving a link twice, so each pass at
+// a junction leaves by a different exit.
+fn most_uses(network: Network) -> List<Int> {
+  List.filled(network.links.size, 1)
+    + network.junctions.map((place, _) => network.places[place].exits.size)
+}
 
 // Returns the most that rounding can hide of the gap, as a share of the total time. The gap
-// compares two routes' costs, each a sum over at most all the links, and a link's own cost is out
-// by less than 100 roundings. A coordinated cost is up to 11 times the travel time.
+// compares two routes' costs, each a sum over at most all the links, and a link's own cost, with
+// that of the junction before it, is out by less than 100 roundings. A coordinated cost is up to 11
+// times the travel time.
 fn rounding_share(network: Network, routing: Routing) -> F64 {
   cost_per_minute = match routing {
     :selfish => 1.0
@@ -60,18 +69,19 @@ fn rounding_share(network: Network, routing: Routing) -> F64 {
 // Returns a bound on how far the total time is from that of the exact equilibrium.
 //
 // The gap alone is no such bound: drivers who save a little by switching can cost the others a lot.
-// Let each link have flow x, and let dx and dt be how its flow and time differ at the equilibrium.
+// Let each site have flow x, and let dx and dt be how its flow and time differ at the equilibrium.
 // 1. Nobody can save at the equilibrium, and only `gap` can be saved here, so sum(dx * dt) <= gap.
 // 2. Pricing each one's routes at the other's times shows that the totals differ by at most
 //    gap + sum(x * |dt|). That holds for any subset of the journeys too.
-// 3. If a link's slope is at most s between the two flows, then dt^2 / s <= dx * dt. So by Cauchy
+// 3. If a site's slope is at most s between the two flows, then dt^2 / s <= dx * dt. So by Cauchy
 //    and Schwarz, sum(x * |dt|) <= sqrt(gap * sum(x^2 * s)).
 fn selfish_error(network: Network, flows: [F64], gap: F64, all_trips: F64) -> F64 {
+  uses = most_uses(network)
   var sensitivity = 0.0
-  for id, link in network.links {
-    if link.curve.delay_at_capacity() == 0 { continue }
-    most_flow = min(flows[id] + most_extra_flow(link.curve, gap), all_trips)
-    sensitivity += flows[id] * flows[id] * link.curve.slope_at(most_flow)
+  for site, curve in network.site_curves() {
+    if curve.delay_at_capacity() == 0 { continue }
+    most_flow = min(flows[site] + most_extra_flow(curve, gap), F64(uses[site]) * all_trips)
+    sensitivity += flows[site] * flows[site] * curve.slope_at(most_flow)
   }
 
   gap + gap.sqrt() * sensitivity.sqrt()

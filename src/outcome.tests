@@ -53,6 +53,35 @@ test "the error covers the worst case, in which those who switch only slow the o
   expect total.is_near((1000 + switching) * settled_time, error)
 }
 
+// The only way from A to B passes X this many times. The roads take no time.
+fn repeated_passes(passes: Int) -> Text {
+  var text = "road R0 A -> X minutes 0 capacity 1\n"
+  for road in 1..=passes {
+    ends = if road == passes { "X -> B" } else { "X <-> End{road}" }
+    text.add("road R{road} {ends} minutes 0 capacity 1\n")
+    for earlier in 0..road - 1 { text.add("ban R{earlier} onto R{road} at X\n") }
+  }
+
+  text
+}
+
+test "it covers that case at a junction that has more passes than the town has trips" {
+  (power, switching) = (each(1..=10), each(1.0, 200.0, 5000.0))
+  settled_time = 3 * (1 + switching / 1000).powi(power) / 1000
+  var network = copy town.parse(
+    repeated_passes(3) + """
+      road Bypass C -> B minutes {settled_time} capacity 1 delay 0
+      road Ramp C -> A minutes 0 capacity 1
+      """
+  ).network
+  network.junctions[1] = Curve { minutes: 0, capacity: 3000, delay: 0.001, power }
+  total = 1000 * 0.003 + switching * settled_time
+  gap = switching * (settled_time - 0.003)
+  flows = List.filled(6, 1000.0) + [switching, 0, 3000]
+  error = selfish_error(network, flows, gap, 1000 + switching)
+  expect total.is_near((1000 + switching) * settled_time, error)
+}
+
 test "an early answer agrees with the settled one, to within their errors" (
   seed: u32,
   routing: Routing,
@@ -135,4 +164,12 @@ test "the error covers a delay that's too small for a float to hold" {
     each(Routing.all),
   )
   expect total.value.is_near(0.15 * 1e198 * 5e-324, total.error)
+}
+
+test "it covers such a delay at a junction that each trip passes 200 times" {
+  described = town.parse(repeated_passes(200) + "trips A -> B 9000000000000000000")
+  var network = copy described.network
+  network.junctions[1] = Curve { minutes: 1.5e-323, capacity: 1, power: 10 }
+  total = of(network, described.demands(), each(Routing.all), Limits {}).total
+  expect total.value.is_near(0.15 * 1.8e21.powi(11) * 1.5e-323, total.error)
 }

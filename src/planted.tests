@@ -1,11 +1,11 @@
 // Networks whose exact answer is known without the solver, because the answer is chosen first.
 //
-// Each link is given a cost, and the trips are put on routes that are cheapest at those costs. Each
-// link then gets a curve that has just that cost at its flow, so nobody can gain by switching. All
+// Each site is given a cost, and the trips are put on routes that are cheapest at those costs. Each
+// site then gets a curve that has just that cost at its flow, so nobody can gain by switching. All
 // the numbers are small multiples of powers of two, so nothing is rounded.
 import random
 import ./curve { Curve }
-import ./network { LinkId, Network }
+import ./network { Network }
 import ./samples { Scale }
 import ./search
 import ./town { Demand }
@@ -17,26 +17,31 @@ pub data Planted {
   journey_minutes: List<F64>,  // With coordinated routing, another answer may only share their sum.
 }
 
-data Group { journey: Size, trips: Int, route: List<LinkId> }
+data Group { journey: Size, trips: Int, sites: List<Int> }
 
 pub fn new(edit rng: random.Rng, scale: Scale, routing: Routing) -> Planted {
   var network = samples.random_network(edit rng, scale)
   demands = samples.random_demands(edit rng, network, scale)
 
   // With so few different costs, many routes tie.
-  costs = network.links.map(_ => F64(rng.below(4)))
+  costs = samples.curves(network).map(_ => F64(rng.below(4)))
   groups = cheapest_groups(edit rng, network, demands, costs)
   var times = List<F64>()
-  for link, cost in costs {
-    flow = groups.sum(group => if group.route.has(link) { group.trips } else { 0 })
+  for site, cost in costs {
+    flow = groups.sum(group => group.trips * group.sites.count(used => used == site))
     (curve, time) = curve_through(edit rng, flow, cost, routing)
-    network.set_curve(link, curve)
+    if site < network.links.size {
+      network.set_curve(site, curve)
+    } else {
+      network.junctions.value_at(site - network.links.size) = curve
+    }
+
     times.push(time)
   }
 
   var journey_minutes = List.filled(demands.size, 0.0)
   for group in groups {
-    journey_minutes[group.journey] += F64(group.trips) * group.route.sum(link => times[link])
+    journey_minutes[group.journey] += F64(group.trips) * group.sites.sum(site => times[site])
   }
 
   Planted { network, demands, journey_minutes }
@@ -59,10 +64,11 @@ fn cheapest_groups(
       route =
         search.from(network, nudged, demand.from).route_to(demand.to) else panic("there's a route")
       expect samples.is_legal(network, demand.from, demand.to, route)
-      expect route.sum(link => costs[link]) == least
+      sites = samples.sites(network, route)
+      expect sites.sum(site => costs[site]) == least
 
       trips = 1 + rng.below(left)
-      groups.push(Group { journey, trips, route })
+      groups.push(Group { journey, trips, sites })
       left -= trips
     }
   }

@@ -9,9 +9,25 @@ pub table Scale | most_places: Int | most_links: Int | most_demands: Int {
   large         | 40               | 160             | 25
 }
 
-// It has parallel roads, closed roads, banned turns, places that are closed to through traffic and
-// roads that never slow down.
+// Half of them have junctions that take time, and some have places closed to through traffic.
 pub fn random_network(edit rng: random.Rng, scale: Scale = :small) -> Network {
+  var network = random_roads(edit rng, scale)
+  place_count = network.places.size
+  if rng.chance(0.3) {
+    for _ in 0..=place_count / 10 { network.through_bans.places.add(rng.below(place_count)) }
+  }
+
+  if rng.chance(0.5) {
+    for _ in 0..place_count {
+      network.junctions[rng.below(place_count)] = random_curve(edit rng)
+    }
+  }
+
+  network
+}
+
+// It has parallel roads, closed roads, banned turns and roads that never slow down.
+pub fn random_roads(edit rng: random.Rng, scale: Scale = :small) -> Network {
   var network = Network.new()
   place_count = 2 + rng.below(scale.most_places - 1)
   for place in 0..place_count { _ = network.add_place("P{place}") }
@@ -26,10 +42,6 @@ pub fn random_network(edit rng: random.Rng, scale: Scale = :small) -> Network {
     for next in copy network.places[link.to].exits {
       if rng.chance(0.25) { network.ban_turn(id, next) }
     }
-  }
-
-  if rng.chance(0.3) {
-    for _ in 0..=place_count / 10 { network.through_bans.places.add(rng.below(place_count)) }
   }
 
   network
@@ -97,10 +109,32 @@ pub fn is_legal(network: Network, from: PlaceId, to: PlaceId, route: [LinkId]) -
   place == to
 }
 
+// Flows and costs are listed for the links, and then for the junctions.
+pub fn curves(network: Network) -> List<Curve> {
+  network.links.map(link => link.curve) + network.junctions.map((_, curve) => curve)
+}
+
+fn junction_site(network: Network, place: PlaceId) -> Int? {
+  network.junctions.position(place).map(position => network.links.size + position)
+}
+
+// The route's links, and the junction at the end of each one that it drives on from.
+pub fn sites(network: Network, route: [LinkId]) -> List<Int> {
+  var used = List<Int>()
+  for step, link in route {
+    used.push(link)
+    if step + 1 < route.size and junction_site(network, network.links[link].to) is some(site) {
+      used.push(site)
+    }
+  }
+
+  used
+}
+
 // Tries every turn again until nothing improves. Returns infinity if there's no route.
 pub fn least_cost(network: Network, costs: [F64], from: PlaceId, to: PlaceId) -> F64 {
   if from == to { return 0 }
-  var best = List.filled(costs.size, F64.infinity())
+  var best = List.filled(network.links.size, F64.infinity())
   var earlier = List<F64>()
   while best != earlier {
     earlier = best
@@ -108,9 +142,10 @@ pub fn least_cost(network: Network, costs: [F64], from: PlaceId, to: PlaceId) ->
       if not link.is_open { continue }
       if link.from == from { best[id] = costs[id] }
       if network.through_bans.places.has(link.from) { continue }
+      pass = junction_site(network, link.from).map(site => costs[site]) else 0
       for previous_id, previous in network.links {
         if previous.to == link.from and not previous.banned_next.has(id) {
-          best[id] = min(best[id], best[previous_id] + costs[id])
+          best[id] = min(best[id], best[previous_id] + pass + costs[id])
         }
       }
     }

@@ -2,7 +2,8 @@
 //
 // This is Dijkstra's search over links and not places, since a banned turn makes the way onward
 // depend on the way in. The fastest route may even pass a junction twice. A link costs the same
-// whichever link it's entered from, so the first way that's found onto it is the fastest.
+// whichever link it's entered from, and so does the junction before it. Only starting on it is
+// cheaper, and that's tried first, so the first way that's found onto it is the fastest.
 import ./network { LinkId, Network, PlaceId, route_cost }
 
 part proofs/fastest, proofs/search
@@ -27,9 +28,9 @@ pub type Tree {
 
 fn is_earlier(a: Arrival, b: Arrival) -> Bool { a.cost < b.cost }
 
-// `costs` has the time that each link takes.
+// `costs` has the time that each site takes.
 pub fn from(network: Network, costs: [F64], origin: PlaceId) -> Tree {
-  require costs.size == network.links.size, every cost in costs { cost >= 0 }
+  require costs.size == network.site_count(), every cost in costs { cost >= 0 }
   claim identical(result.network, network) and result.origin == origin
   claim result.is_fastest(costs)
 
@@ -109,7 +110,7 @@ pub spec fn Tree.is_fastest(self, costs: [F64]) -> Bool {
 pub spec fn Tree.is_fastest_to(self, place: PlaceId, costs: [F64]) -> Bool {
   every route: List<LinkId> {
     if @network.is_route(@origin, place, route) {
-      @cost_to(place) is some(least) and 0 <= least <= route_cost(costs, route)
+      @cost_to(place) is some(least) and 0 <= least <= route_cost(@network, costs, route)
     }
   }
 }
@@ -133,12 +134,13 @@ fn take_turns(
     if network.may_turn(arrival.link, next) { is_reached(entries, next) }
   }
 
-  link = network.links[arrival.link]
-  for next in network.places[link.to].exits {
+  place = network.links[arrival.link].to
+  pass = if network.junction_at(place) is some(junction) { costs[junction] } else { 0.0 }
+  for next in network.places[place].exits {
     if entries[next] is not :unreached { continue }
     if not network.links[next].is_open or network.bans(arrival.link, next) { continue }
     entries[next] = :after(arrival.link)
-    enqueue(edit queue, Arrival { cost: arrival.cost + costs[next], link: next })
+    enqueue(edit queue, Arrival { cost: arrival.cost + (pass + costs[next]), link: next })
   }
 }
 

@@ -35,13 +35,14 @@ test "staying in one place needs no road" {
 test "routes are legal, and as fast as a plain search's" (seed: u32, scale: samples.Scale) {
   var rng = random.new(seed)
   network = samples.random_network(edit rng, scale)
-  costs = network.links.map(link => F64(link.curve.minutes))
+  costs = samples.curves(network).map(curve => F64(curve.minutes))
   tree = from(network, costs, 0)
   for place in 0..network.places.size {
     least = samples.least_cost(network, costs, 0, place)
     expect (tree.cost_to(place) else F64.infinity()) == least
     if tree.route_to(place) is some(route) {
-      expect samples.is_legal(network, 0, place, route) and route.sum(link => costs[link]) == least
+      expect samples.is_legal(network, 0, place, route)
+      expect samples.sites(network, route).sum(site => costs[site]) == least
     } else {
       expect least == F64.infinity()
     }

@@ -30,7 +30,7 @@ pub data Gap {
 
 pub data Solution {
   journeys: List<Journey>,
-  flows: List<F64>,  // for each link
+  flows: List<F64>,  // for each site
   gap: Gap,
   rounds: Int,
   is_settled: Bool,
@@ -62,7 +62,7 @@ pub fn solve(network: Network, demands: [Demand], routing: Routing, limits: Limi
   claim result.is_settled or result.rounds >= limits.max_rounds
 
   var journeys = on_empty_roads(network, demands), rounds = 0
-  var switch = Switch.new(network.links.size)
+  var switch = Switch.new(network.site_count())
   loop {
     spec counted = journeys
     var traffic = Traffic.new(network, routing, count_flows(network, journeys))
@@ -89,7 +89,7 @@ fn on_empty_roads(network: Network, demands: [Demand]) -> List<Journey> {
   claim every journey in result { journey.routes == journey.routes_in_use() }
 
   first = demands.first() else return []
-  costs = network.links.map(link => F64(link.curve.minutes))
+  costs = network.site_curves().map(curve => F64(curve.minutes))
   var journeys = List<Journey>(), fastest = search.from(network, costs, first.from)
   for demand in demands {
     if fastest.origin != demand.from { fastest = search.from(network, costs, demand.from) }
@@ -101,10 +101,12 @@ fn on_empty_roads(network: Network, demands: [Demand]) -> List<Journey> {
 
 // Flows are counted afresh in each round, and exactly, so that rounding errors can't pile up.
 fn count_flows(network: Network, journeys: [Journey]) -> List<F64> {
-  var flows = List.filled(network.links.size, math.ExactSum.new())
+  var flows = List.filled(network.site_count(), math.ExactSum.new())
   for journey in journeys {
     for route in journey.routes {
-      for link in route.links { flows[link].add(journey.trips_on(route)) }
+      trips = journey.trips_on(route)
+      for link in route.links { flows[link].add(trips) }
+      for junction in network.junctions_on(route.links) { flows[junction].add(trips) }
     }
   }
 
@@ -113,6 +115,7 @@ fn count_flows(network: Network, journeys: [Journey]) -> List<F64> {
 
 fn find_cheaper_routes(network: Network, traffic: Traffic, edit journeys: List<Journey>) -> Gap {
   proved require every journey in journeys { journey.is_sound(network) }
+  proved require identical(traffic.network, network)
   claim accounts_for(journeys, network, (old journeys).map(journey => journey.demand))
   claim every at, journey in journeys {
     journey.routes_in_use() == (old journeys)[at].routes_in_use()
@@ -143,7 +146,7 @@ fn Gap.add(edit self, journey: Journey, traffic: Traffic, least: F64) {
     if @worst_share <= share { old @worst_share <= share }
   }
 
-  claim @covers_saving(journey, traffic.costs, least)
+  claim @covers_saving(journey, traffic.network, traffic.costs, least)
 
   for route in journey.routes {
     cost = traffic.cost_of(route.links)
@@ -167,7 +170,7 @@ fn follow_trend(edit journeys: List<Journey>, edit traffic: Traffic) {
 
   step = best_step(journeys, traffic)
   for edit journey in journeys { journey.follow_trend(step.factor) }
-  for link, trips in step.changes { traffic.add(link, trips) }
+  for site, trips in step.changes { traffic.add(site, trips) }
 }
 
 data Step { factor: F64 = 0, changes: List<F64> = [], progress: F64 = 0 }
@@ -177,7 +180,7 @@ fn best_step(journeys: [Journey], traffic: Traffic) -> Step {
   var best = Step {}, factor = 0.5
   loop {
     var changes = List.filled(traffic.flows.size, 0.0)
-    for journey in journeys { journey.preview_trend(factor, edit changes) }
+    for journey in journeys { journey.preview_trend(traffic, factor, edit changes) }
     progress = traffic.progress_from(changes)
     if progress <= best.progress { return best }
     best = Step { factor, changes, progress }

@@ -41,10 +41,11 @@ test "one busy journey across a grid of streets settles" {
 
 // This is worked out from the formula, and not by the program's own functions.
 fn plain_costs(network: Network, flows: [F64], routing: Routing) -> List<F64> {
-  List.filled_by(flows.size, link => {
-    curve = network.links[link].curve
+  curves = samples.curves(network)
+  List.filled_by(flows.size, site => {
+    curve = curves[site]
     power = F64(curve.power)
-    delay = (curve.delay else (0.15 * curve.minutes)) * (flows[link] / curve.capacity).pow(power)
+    delay = (curve.delay else (0.15 * curve.minutes)) * (flows[site] / curve.capacity).pow(power)
     curve.minutes + delay + if routing == :coordinated { power * delay } else { 0 }
   })
 }
@@ -73,12 +74,18 @@ test "so is every trip across a grid, where many routes are equally quick" (
 }
 
 test "a journey with a dozen or two routes settles among others" {
-  expect_equilibrium(1410599, :selfish, :large)
+  expect_roads_settle(1410599, :selfish, :large)
 }
 
 // These didn't settle in 500 rounds without `follow_trend`, or with fewer sweeps before it.
 test "journeys that undo each other's shifts still settle" {
-  expect_equilibrium(each(1468, 3480, 6638, 7745, 8212, 56307, 57829, 135275), each(Routing.all))
+  expect_roads_settle(each(1468, 3480, 6638, 7745, 8212, 56307, 57829, 135275), each(Routing.all))
+}
+
+fn expect_roads_settle(seed: Int, routing: Routing, scale: samples.Scale = :small) {
+  var rng = random.new(seed)
+  network = samples.random_roads(edit rng, scale)
+  expect_settled(network, samples.random_demands(edit rng, network, scale), routing)
 }
 
 fn expect_equilibrium(seed: Int, routing: Routing, scale: samples.Scale = :small) {
@@ -92,7 +99,7 @@ fn expect_settled(network: Network, demands: [Demand], routing: Routing) {
   expect solution.is_settled and solution.journeys.map(journey => journey.demand) == demands
 
   costs = plain_costs(network, solution.flows, routing)
-  var flows = List.filled(network.links.size, 0.0)
+  var flows = List.filled(network.links.size + network.junctions.size, 0.0)
   for journey in solution.journeys {
     Demand { from, to, trips } = journey.demand
     least = samples.least_cost(network, costs, from, to)
@@ -101,8 +108,9 @@ fn expect_settled(network: Network, demands: [Demand], routing: Routing) {
     expect journey.routes.sum(route => journey.trips_on(route)).is_near(F64(trips), 1e-9)
     for route in journey.routes {
       expect samples.is_legal(network, from, to, route.links)
-      expect route.links.sum(link => costs[link]) <= least * (1 + 1.001e-9)
-      for link in route.links { flows[link] += journey.trips_on(route) }
+      sites = samples.sites(network, route.links)
+      expect sites.sum(site => costs[site]) <= least * (1 + 1.001e-9)
+      for site in sites { flows[site] += journey.trips_on(route) }
     }
   }
 

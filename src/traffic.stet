@@ -1,33 +1,36 @@
-// The flow on each link and what it costs to use, and how much to move from one route to another.
+// The flow at each site and what it costs to use, and how much to move from one route to another.
 import ./curve { Curve }
-import ./network { LinkId, Network, route_cost }
+import ./network { LinkId, Network, SiteId, route_cost }
 
-// What a driver counts as the cost of a road.
+// What a driver counts as the cost of a road or a junction.
 pub type Routing =
   | selfish      // their own time
   | coordinated  // that, and the delay that they cause everyone else, which minimizes the total
 
 pub type Traffic {
+  pub readonly network: ProofOnly<Network>,
   routing: Routing,
   curves: List<Curve>,
+  junctions: List<SiteId?>,  // for each link, the one where it starts
   pub readonly flows: List<F64>,
   pub readonly costs: List<F64>,
 }
+  claim @junctions == @network.links.map(link => @network.junction_at(link.from))
 
 pub fn Traffic.new(network: Network, routing: Routing, take flows: List<F64>) -> Traffic {
-  require flows.size == network.links.size
-  claim identical(result.flows, flows)
+  require flows.size == network.site_count()
+  claim identical(result.network, network) and identical(result.flows, flows)
   claim identical(result.costs, costs_at(network, routing, flows))
 
-  curves = network.links.map(link => link.curve)
-  costs = List.filled_by(flows.size, link => routing.cost(curves[link], flows[link]))
-  Traffic { routing, curves, flows, costs }
+  curves = network.site_curves()
+  junctions = network.links.map(link => network.junction_at(link.from))
+  costs = List.filled_by(flows.size, site => routing.cost(curves[site], flows[site]))
+  Traffic { network: proof_only(network), routing, curves, junctions, flows, costs }
 }
 
 pub spec fn costs_at(network: Network, routing: Routing, flows: [F64]) -> [F64] {
-  range_list(0, network.links.size).map(link => {
-    cost_at(network.links[link].curve, routing, flows.get(link) else 0)
-  })
+  curves = network.links.map(link => link.curve) + network.junctions.values()
+  range_list(0, curves.size).map(site => cost_at(curves[site], routing, flows.get(site) else 0))
 }
 
 // The formula in `delay_at` is only tested.
@@ -50,39 +53,57 @@ fn Routing.cost(self, curve: Curve, flow: F64) -> F64 {
 }
 
 pub fn Traffic.cost_of(self, route: [LinkId]) -> F64 {
-  claim identical(result, route_cost(@costs, route))
+  claim identical(result, route_cost(@network, @costs, route))
 
-  route.sum(link => @costs[link])
+  var total = 0.0
+  for step, link in route {
+    pass = if step > 0 and @junctions[link] is some(junction) { @costs[junction] } else { 0.0 }
+    total += pass + @costs[link]
+  }
+
+  total
 }
 
-// The links that lose and gain traffic when drivers switch routes. Those on both are left out.
+// Visits each of the route's links, and then a junction for each time that it passes one.
+pub fn Traffic.each_site(self, route: [LinkId], visit: fn(SiteId)) {
+  for link in route { visit(link) }
+  for step in 1..route.size {
+    if @junctions[route[step]] is some(junction) { visit(junction) }
+  }
+}
+
+// How many more times one route uses a site than the other does. It may pass a junction many times.
+data Use { site: SiteId, times: F64 = 1 }
+
+// The sites that lose and gain traffic when drivers switch routes. Those that both routes use
+// equally often are left out.
 pub type Switch {
-  leaving: List<LinkId> = [],
-  joining: List<LinkId> = [],
-  is_marked: List<Bool>,  // scratch space, all false between calls
+  leaving: List<Use> = [],
+  joining: List<Use> = [],
+  gains: List<Int>,  // scratch space for each site, all 0 between calls
 }
 
-pub fn Switch.new(link_count: Size) -> Switch {
-  Switch { is_marked: List.filled(link_count, false) }
-}
+pub fn Switch.new(site_count: Size) -> Switch { Switch { gains: List.filled(site_count, 0) } }
 
-// Neither route may use a link twice.
-pub fn Switch.set(edit self, from: [LinkId], to: [LinkId]) {
+pub fn Switch.set(edit self, traffic: Traffic, from: [LinkId], to: [LinkId]) {
   @leaving.clear()
   @joining.clear()
-  for link in from { @is_marked[link] = true }
-  for link in to {
-    if not replace(edit @is_marked[link], false) { @joining.push(link) }
-  }
+  traffic.each_site(from, site => { @gains[site] -= 1 })
+  traffic.each_site(to, site => {
+    @gains[site] += 1
+    if @gains[site] == 1 { @joining.push(Use { site }) }
+  })
 
-  for link in from {
-    if replace(edit @is_marked[link], false) { @leaving.push(link) }
-  }
+  for edit use in @joining { use.times = F64(replace(edit @gains[use.site], 0)) }
+  traffic.each_site(from, site => {
+    gain = replace(edit @gains[site], 0)
+    if gain < 0 { @leaving.push(Use { site, times: -F64(gain) }) }
+  })
 }
 
 // Returns how many of the available trips should switch for the routes to cost about the same.
 pub fn Traffic.trips_to_switch(self, switch: Switch, available: F64) -> F64 {
-  saving = @cost_of(switch.leaving) - @cost_of(switch.joining)
+  saving = @cost_now(switch.leaving) - @cost_now(switch.joining)
   if saving <= 0 { return 0 }
 
   // This is Newton's step. An empty road looks as if it would never slow down, so the step can go
@@ -95,40 +116,48 @@ pub fn Traffic.trips_to_switch(self, switch: Switch, available: F64) -> F64 {
 }
 
 pub fn Traffic.apply(edit self, switch: Switch, trips: F64) {
-  for link in switch.leaving { @add(link, -trips) }
-  for link in switch.joining { @add(link, trips) }
+  for use in switch.leaving { @add(use.site, -use.times * trips) }
+  for use in switch.joining { @add(use.site, use.times * trips) }
 }
 
-// Returns how much closer to settled the traffic would be if each link's flow changed this much.
-// That's the fall in the area under all the links' cost curves, which is least when it has settled.
+// Returns how much closer to settled the traffic would be if each site's flow changed this much.
+// That's the fall in the area under all the sites' cost curves, which is least when it has settled.
 pub fn Traffic.progress_from(self, changes: [F64]) -> F64 {
   var progress = 0.0
-  for link, trips in changes {
+  for site, trips in changes {
     if trips == 0 { continue }
-    curve = @curves[link]
-    delay = curve.mean_delay(@flows[link], @flow_with(link, trips))
+    curve = @curves[site]
+    delay = curve.mean_delay(@flows[site], @flow_with(site, trips))
     progress -= trips * (curve.minutes + @routing.delay_weight(curve) * delay)
   }
 
   progress
 }
 
-pub fn Traffic.add(edit self, link: LinkId, trips: F64) {
-  @flows[link] = @flow_with(link, trips)
-  @costs[link] = @routing.cost(@curves[link], @flows[link])
+pub fn Traffic.add(edit self, site: SiteId, trips: F64) {
+  @flows[site] = @flow_with(site, trips)
+  @costs[site] = @routing.cost(@curves[site], @flows[site])
 }
 
-// Rounding can leave a link a hair below zero when its last trips leave.
-fn Traffic.flow_with(self, link: LinkId, trips: F64) -> F64 { max(@flows[link] + trips, 0) }
+// Rounding can leave a site a hair below zero when its last trips leave.
+fn Traffic.flow_with(self, site: SiteId, trips: F64) -> F64 { max(@flows[site] + trips, 0) }
 
 fn Traffic.saving_after(self, switch: Switch, trips: F64) -> F64 {
   @cost_with(switch.leaving, -trips) - @cost_with(switch.joining, trips)
 }
 
-fn Traffic.cost_with(self, links: [LinkId], trips: F64) -> F64 {
-  links.sum(link => @routing.cost(@curves[link], @flow_with(link, trips)))
+fn Traffic.cost_now(self, uses: [Use]) -> F64 { uses.sum(use => use.times * @costs[use.site]) }
+
+fn Traffic.cost_with(self, uses: [Use], trips: F64) -> F64 {
+  uses.sum(use => {
+    use.times * @routing.cost(@curves[use.site], @flow_with(use.site, use.times * trips))
+  })
 }
 
-fn Traffic.slope_of(self, links: [LinkId]) -> F64 {
-  links.sum(link => @routing.delay_weight(@curves[link]) * @curves[link].slope_at(@flows[link]))
+// A trip that passes twice adds twice the flow, and meets the delay twice.
+fn Traffic.slope_of(self, uses: [Use]) -> F64 {
+  uses.sum(use => {
+    curve = @curves[use.site]
+    use.times * use.times * @routing.delay_weight(curve) * curve.slope_at(@flows[use.site])
+  })
 }

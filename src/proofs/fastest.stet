@@ -137,12 +137,16 @@ proof fn keeps_up_with(
 ) {
   require is_finished(tree, costs, times)
   require tree.network.is_route(tree.origin, place, route), 0 <= step < route.size
-  claim 0 <= times[route[step]] <= route_cost(costs, route[..step + 1])
+  claim 0 <= times[route[step]] <= route_cost(tree.network, costs, route[..step + 1])
 
   if step > 0 {
     keeps_up_with(tree, costs, times, place, route, step - 1)
     reaches_all_of(tree, place, route, step - 1)
-    adding_keeps_order(times[route[step - 1]], route_cost(costs, route[..step]), costs[route[step]])
+    adding_keeps_order(
+      times[route[step - 1]],
+      route_cost(tree.network, costs, route[..step]),
+      costs[route[step]],
+    )
   }
 }
 
@@ -157,7 +161,7 @@ proof fn beats_every_route(tree: Tree, costs: [F64], times: [F64]) {
   prove every place: PlaceId { tree.is_fastest_to(place, costs) } by {
     prove every route: List<LinkId> {
       if tree.network.is_route(tree.origin, place, route) {
-        tree.cost_to(place) is some(least) and 0 <= least <= route_cost(costs, route)
+        tree.cost_to(place) is some(least) and 0 <= least <= route_cost(tree.network, costs, route)
       }
     } by {
       if route.size > 0 {

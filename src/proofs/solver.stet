@@ -9,10 +9,18 @@ spec fn Gap.covers(self, journeys: [Journey], network: Network, costs: [F64]) ->
   }
 }
 
-spec fn Gap.covers_saving(self, journey: Journey, costs: [F64], least: F64) -> Bool {
+spec fn Gap.covers_saving(
+  self,
+  journey: Journey,
+  network: Network,
+  costs: [F64],
+  least: F64,
+) -> Bool {
   every share: F64 {
     if @worst_share <= share {
-      every route in journey.routes { saves_at_most(share, route_cost(costs, route.links), least) }
+      every route in journey.routes {
+        saves_at_most(share, route_cost(network, costs, route.links), least)
+      }
     }
   }
 }
@@ -20,7 +28,7 @@ spec fn Gap.covers_saving(self, journey: Journey, costs: [F64], least: F64) -> B
 proof fn is_covered(gap: Gap, journey: Journey, cheapest: Tree, costs: [F64]) {
   require cheapest.origin == journey.demand.from and cheapest.is_fastest(costs)
   require cheapest.cost_to(journey.demand.to) is some(cost)
-    and gap.covers_saving(journey, costs, cost)
+    and gap.covers_saving(journey, cheapest.network, costs, cost)
   claim every share: F64 {
     if gap.worst_share <= share { journey.is_within(share, cheapest.network, costs) }
   }
@@ -32,11 +40,20 @@ proof fn is_covered(gap: Gap, journey: Journey, cheapest: Tree, costs: [F64]) {
     prove every route in journey.routes {
       every other: List<LinkId> {
         if cheapest.network.is_route(journey.demand.from, journey.demand.to, other) {
-          saves_at_most(share, route_cost(costs, route.links), route_cost(costs, other))
+          saves_at_most(
+            share,
+            route_cost(cheapest.network, costs, route.links),
+            route_cost(cheapest.network, costs, other),
+          )
         }
       }
     } by {
-      dearer_saves_less(share, route_cost(costs, route.links), least, route_cost(costs, other))
+      dearer_saves_less(
+        share,
+        route_cost(cheapest.network, costs, route.links),
+        least,
+        route_cost(cheapest.network, costs, other),
+      )
     }
   }
 }
