@@ -11,10 +11,10 @@ import ./town { Town }
 // Spreads a town's trips over its roads until nobody can find a faster route, and tests whether
 // a proposed change helps.
 data Options {
-  town: cli.File,               // the roads, banned turns and trips
+  town: cli.File,               // the roads, junctions, bans and trips
   proposal: cli.File?,          // changes to test
   routes: Bool,                 // also list the routes in use
-  summary: Bool,                // leave out the tables of roads and journeys
+  summary: Bool,                // leave out the tables of roads, junctions and journeys
   tolerance: Tolerance = 1e-9,  // stop when nobody can save more than this share of their time
   max_rounds: Rounds = 500,     // stop after this many rounds, settled or not
 }

@@ -1,15 +1,16 @@
 // Writes the results as text, in sections with a blank line between them. With a proposal, each
 // measure has two columns, for before and after.
 import unicode { Align }
+import ./curve { Curve }
 import ./effect { Effect }
 import ./estimate { Estimate }
 import ./loose_end
-import ./network { LinkId, Network, PlaceId }
+import ./network { LinkId, Network, PlaceId, SiteId }
 import ./outcome { Outcome }
 import ./study { Addition, Scenario, Study }
 
 pub data Detail {
-  has_tables: Bool = true,  // every road and every journey
+  has_tables: Bool = true,  // every road, junction and journey
   has_routes: Bool = false,
 }
 
@@ -19,7 +20,12 @@ pub fn write(results: Study, detail: Detail) -> Text {
 
   scenarios = results.scenarios
   var sections = List<Text>()
-  if detail.has_tables { sections += [roads(scenarios), journeys(scenarios)] }
+  if detail.has_tables {
+    sections.push(roads(scenarios))
+    if junctions(scenarios) is some(text) { sections.push(text) }
+    sections.push(journeys(scenarios))
+  }
+
   if detail.has_routes {
     for at, scenario in scenarios { sections.push(routes(scenario, when(scenarios, at))) }
   }
@@ -68,7 +74,7 @@ fn headings(scenarios: [Scenario], fixed: [Text], measures: [Text]) -> List<List
   ]
 }
 
-table RoadColumn | heading: Text {
+table SiteColumn | heading: Text {
   flow           | "Flow"
   load           | "Load"
   delay          | "Delay"
@@ -78,10 +84,10 @@ table RoadColumn | heading: Text {
 fn roads(scenarios: [Scenario]) -> Text {
   network = scenarios[scenarios.size - 1].network  // A proposal can only add to the links.
   var rows =
-    headings(scenarios, ["Road", "From", "To"], RoadColumn.all.map(column => column.heading))
+    headings(scenarios, ["Road", "From", "To"], SiteColumn.all.map(column => column.heading))
   for id, link in network.links {
     var row: List<Text> = [link.road] + place_names(network, link.from, link.to)
-    for column in RoadColumn.all {
+    for column in SiteColumn.all {
       row += scenarios.map(scenario => road_cell(scenario, id, column))
     }
 
@@ -91,18 +97,43 @@ fn roads(scenarios: [Scenario]) -> Text {
   section("Roads (flow and ideal flow in trips, delay in minutes)", rows, name_columns: 3)
 }
 
-fn road_cell(scenario: Scenario, id: LinkId, column: RoadColumn) -> Text {
+fn road_cell(scenario: Scenario, id: LinkId, column: SiteColumn) -> Text {
   link = scenario.network.links.get(id) else return "-"  // It isn't built yet.
   if not link.is_open {
     return if column == :flow { "closed" } else { "-" }
   }
 
-  flow = scenario.selfish.solution.flows[id]
+  site_cell(scenario, id, link.curve, column)
+}
+
+fn junctions(scenarios: [Scenario]) -> Text? {
+  network = scenarios[scenarios.size - 1].network  // A proposal can only add to the junctions.
+  if network.junctions.is_empty() { return none }
+  var rows = headings(scenarios, ["Place"], SiteColumn.all.map(column => column.heading))
+  for place, _ in network.junctions {
+    var row: List<Text> = [network.places[place].name]
+    for column in SiteColumn.all {
+      row += scenarios.map(scenario => junction_cell(scenario, place, column))
+    }
+
+    rows.push(row)
+  }
+
+  section("Junctions (flow and ideal flow in passes, delay in minutes)", rows, name_columns: 1)
+}
+
+fn junction_cell(scenario: Scenario, place: PlaceId, column: SiteColumn) -> Text {
+  site = scenario.network.junction_at(place) else return "-"  // It has no settings yet.
+  site_cell(scenario, site, scenario.network.junctions[place], column)
+}
+
+fn site_cell(scenario: Scenario, site: SiteId, curve: Curve, column: SiteColumn) -> Text {
+  flow = scenario.selfish.solution.flows[site]
   match column {
     :flow => number(flow, 1)
-    :load => "{number(100 * flow / link.curve.capacity, 0)}%"
-    :delay => number(link.curve.delay_at(flow), 2)
-    :ideal_flow => number(scenario.ideal.solution.flows[id], 1)
+    :load => "{number(100 * flow / curve.capacity, 0)}%"
+    :delay => number(curve.delay_at(flow), 2)
+    :ideal_flow => number(scenario.ideal.solution.flows[site], 1)
   }
 }
 

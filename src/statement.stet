@@ -12,6 +12,7 @@ pub type Statement =
   | allow(Turn)
   | through(at: Text, is_banned: Bool)
   | u_turns(at: Text?, is_banned: Bool)  // With no place, it covers them all.
+  | junction(at: Text, Settings)
   | trips(from: Text, to: Text, count: Trips)
 
 pub data Road { name: Text, from: Text, to: Text, is_two_way: Bool, settings: Settings }
@@ -38,6 +39,7 @@ table Keyword | form: Str {
   ban         | "ban ROAD onto ROAD at PLACE, ban through at PLACE, or ban u-turns [at PLACE]"
   allow       | "allow ROAD onto ROAD at PLACE, allow through at PLACE, or allow u-turns [at PLACE]"
   trips       | "trips PLACE -> PLACE COUNT"
+  junction    | "junction PLACE minutes NUMBER capacity NUMBER"
 }
 
 table Setting | range: Str {
@@ -94,6 +96,10 @@ fn parse_rest(keyword: Keyword, words: [Str]) -> Statement? {
     :trips => {
       [from, "->", to, count] = words else return none
       :trips(from, to, parse_trips(count))
+    }
+    :junction => {
+      [at, ..] = words else return none
+      :junction(at, parse_settings(words[1..]))
     }
   }
 }

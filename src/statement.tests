@@ -24,6 +24,8 @@ test "each kind of line is read" {
   expect parse("allow through at C") == :through("C", false)
   expect parse("ban u-turns at C") == :u_turns("C", true)
   expect parse("allow u-turns") == :u_turns(none, false)
+  expect parse("junction C minutes 0.5 capacity 1800 delay 2 power 3")
+    == :junction("C", Settings { minutes: 0.5, capacity: 1800, delay: 2, power: 3 })
   expect parse("trips Café -> Gate#2 9007199254740993")
     == :trips("Café", "Gate#2", 9007199254740993)
   expect parse(each("", "  ", ` # a "comment`)) is none
@@ -35,13 +37,15 @@ test "a road may be named like a kind of ban" {
 }
 
 test "a line of the wrong form says what was expected" {
-  expect mistake_in("raod A") == `"raod" isn't one of: road, change, close, open, ban, allow, trips`
+  expect mistake_in("raod A")
+    == `"raod" isn't one of: road, change, close, open, ban, allow, trips, junction`
   expect mistake_in("road A B to C").starts_with("expected road NAME")
   expect mistake_in("change A from B").starts_with("expected change ROAD")
   expect mistake_in("close High St") == "expected close ROAD [from PLACE]"
   expect mistake_in("ban A onto B")
     == "expected ban ROAD onto ROAD at PLACE, ban through at PLACE, or ban u-turns [at PLACE]"
   expect mistake_in("trips A <-> B 5") == "expected trips PLACE -> PLACE COUNT"
+  expect mistake_in("junction") == "expected junction PLACE minutes NUMBER capacity NUMBER"
   expect mistake_in("change A lanes 2") == `expected minutes, capacity, delay or power, not "lanes"`
   expect mistake_in("change A delay 1 delay 2") == "delay is given twice"
   expect mistake_in(`close "High St`) == "a quote isn't closed"
@@ -53,6 +57,7 @@ test "a setting outside its range is refused" {
   expect mistake_in("change A minutes " + each("-1", "1000001", "nan", "inf", "soon", ""))
     == "minutes must be a number from 0 to 1000000"
   expect mistake_in("change A capacity 0") == "capacity must be a number from 1 to 1000000000"
+  expect mistake_in("junction A capacity 0") == "capacity must be a number from 1 to 1000000000"
   expect mistake_in("change A power 2.5") == "power must be a whole number from 1 to 10"
 }
 

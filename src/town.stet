@@ -207,6 +207,7 @@ fn Town.apply(edit self, line: Statement) {
     }
     :through(at, is_banned) => @set_through(@road_end_named(at), is_banned)
     :u_turns(at, is_banned) => @set_u_turns(at, is_banned)
+    :junction(at, settings) => @set_junction(at, settings)
     :trips(from, to, count) => @add_trips(from, to, count)
   }
 }
@@ -252,6 +253,18 @@ fn Town.set_u_turn_onto(edit self, back: LinkId, is_banned: Bool) {
   if is_banned { @network.ban_turn(link, back) } else { @network.allow_turn(link, back) }
 }
 
+fn Town.set_junction(edit self, at: Str, settings: Settings) {
+  place = @road_end_named(at)
+  @network.junctions[place] = new_curve(settings, "a junction")
+}
+
+fn new_curve(settings: Settings, subject: Str) -> Curve {
+  (some(minutes), some(capacity)) = (settings.minutes, settings.capacity)
+    else fail Mistake { message: "{subject} needs both minutes and capacity" }
+
+  changed(Curve { minutes, capacity }, settings)
+}
+
 fn changed(curve: Curve, settings: Settings) -> Curve {
   Curve {
     minutes: settings.minutes else curve.minutes,
@@ -270,10 +283,7 @@ fn Town.add_road(edit self, road: Road) {
     fail Mistake { message: "a road has to join two different places" }
   }
 
-  (some(minutes), some(capacity)) = (road.settings.minutes, road.settings.capacity)
-    else fail Mistake { message: "a road needs both minutes and capacity" }
-
-  curve = changed(Curve { minutes, capacity }, road.settings)
+  curve = new_curve(road.settings, "a road")
   from = @place_named(road.from)
   to = @place_named(road.to)
   there = @network.add_link(road.name, from, to, curve)

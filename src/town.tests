@@ -107,12 +107,20 @@ test "a line that doesn't fit the town is refused, with its number" {
   expect mistake_in("road Ring A -> A minutes 1 capacity 1")
     == "3: a road has to join two different places"
   expect mistake_in("road New A -> B minutes 1") == "3: a road needs both minutes and capacity"
+  expect mistake_in("junction Mill minutes 1 capacity 1\njunction Mill capacity 2")
+    == "4: a junction needs both minutes and capacity"
   expect mistake_in("trips A -> B 9223372036854775807\ntrips B -> A 1")
     == "4: the trips add up to more than 9223372036854775807"
 }
 
 test "a line about a place needs an earlier road that touches it, open or closed" {
-  line = "{each("ban", "allow")} {each("through", "u-turns")} at Farm"
+  line = each(
+    "ban through at Farm",
+    "allow through at Farm",
+    "ban u-turns at Farm",
+    "allow u-turns at Farm",
+    "junction Farm minutes 1 capacity 1",
+  )
   lane = "road Lane {each("Quay -> Farm", "Farm -> Quay")} minutes 1 capacity 1"
   earlier = each("", "trips Mill -> Farm 5")
   expect mistake_in("{earlier}\n{line}\n{lane}") == `4: no road touches "Farm" before this line`
