@@ -19,6 +19,13 @@ pub data Curve {
 
 pub fn Curve.delay_at_capacity(self) -> F64 { @delay else usual_delay_share * @minutes }
 
+// Writing out the usual delay changes no setting, though it may round differently.
+pub fn Curve.has_same_settings(self, other: Curve) -> Bool {
+  delay = @delay_at_capacity()
+  (@minutes, @capacity, @power) == (other.minutes, other.capacity, other.power)
+    and (delay - other.delay_at_capacity()).abs() <= 2 * F64.epsilon() * delay
+}
+
 pub fn Curve.delay_at(self, flow: F64) -> F64 {
   @delay_at_capacity() * (flow / @capacity).powi(@power)
 }

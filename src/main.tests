@@ -336,6 +336,7 @@ test "a road isn't judged alone as well if it's the whole proposal" with scenari
     ban Lane onto Lane at Farm
     ban Lane onto Track at Farm
     close Track from Farm
+    junction Work minutes 3 capacity 9
     """
   (proposal, is_judged_alone) = each(
     ("close Lane", false),
@@ -349,6 +350,10 @@ test "a road isn't judged alone as well if it's the whole proposal" with scenari
     ("{shortcut}ban through at Home", false),  // No road leads there, so it has no turns.
     ("{shortcut}allow u-turns\nban Lane onto Lane at Farm", false),
     ("{shortcut.replace("->", "<->")}ban u-turns at North", false),
+    ("{shortcut}junction Work minutes 1 capacity 1\njunction Work minutes 3 capacity 9", false),
+    ("open Track\njunction Work minutes 3 capacity 9 delay 0.45 power 4", false),
+    ("{shortcut}junction Work minutes 3 capacity 10", true),
+    ("{shortcut}junction North minutes 0 capacity 9", true),
     ("{shortcut}ban u-turns", true),
     ("{shortcut}ban through at North", true),
     ("open Track\nchange Track minutes 2", true),
@@ -728,6 +733,88 @@ test "a trip that passes a junction twice counts twice, and a later line replace
 
     """
   expect_report(town, proposal, "--routes", expected)
+}
+
+test "a road that's judged alone has the proposal's junctions at its ends, and today's elsewhere"
+    with scenarios {
+  town = """
+    road West A -> Mid minutes 2 capacity 100 delay 0
+    road East Mid -> Gate minutes 2 capacity 100 delay 0
+    road Exit Gate -> B minutes 1 capacity 100 delay 0
+    road Lane Farm -> Mid minutes 6 capacity 100 delay 0
+    junction Gate minutes 3 capacity 100 delay 0
+    trips A -> B 100
+    trips Farm -> Mid 10
+    """
+  proposal = """
+    road New Farm -> Mid minutes 2 capacity 100 delay 0
+    junction Mid minutes 0.5 capacity 200 delay 1 power 1
+    junction Gate minutes 1 capacity 100 delay 0
+    """
+  expected = """
+    Every trip has a route.
+
+    Totals (times in minutes)
+                                                 before                       after
+    Trips with a route                              110                         110
+    Trips with no route                               0                           0
+    Total travel time                     860.00 ± 0.01               720.00 ± 0.01
+    With ideal routing                    860.00 ± 0.01               720.00 ± 0.01
+    Lost to selfish routing  inconclusive (0.00 ± 0.01)  inconclusive (0.00 ± 0.01)
+
+    Each added road, with the rest of the proposal in place
+    New: BETTER
+      Total travel time falls by 40.00 ± 0.01 minutes (5.26%).
+
+    Each added road alone, in today's town
+    New: WORSE
+      Total travel time rises by 60.00 ± 0.01 minutes (6.98%).
+
+    Verdict: BETTER
+      Total travel time falls by 140.00 ± 0.01 minutes (16.28%).
+
+    """
+  expect_report(town, proposal, "--summary", expected)
+}
+
+test "a road with a new junction is more than one road, so it's judged alone too" with scenarios {
+  town = """
+    road West A -> Mid minutes 2 capacity 100 delay 0
+    road East Mid -> Gate minutes 2 capacity 100 delay 0
+    road Exit Gate -> B minutes 1 capacity 100 delay 0
+    road Lane Farm -> Mid minutes 6 capacity 100 delay 0
+    junction Gate minutes 3 capacity 100 delay 0
+    trips A -> B 100
+    trips Farm -> Mid 10
+    """
+  proposal = """
+    road New Farm -> Mid minutes 2 capacity 100 delay 0
+    junction Mid minutes 0.5 capacity 200 delay 1 power 1
+    """
+  expected = """
+    Every trip has a route.
+
+    Totals (times in minutes)
+                                                 before                       after
+    Trips with a route                              110                         110
+    Trips with no route                               0                           0
+    Total travel time                     860.00 ± 0.01               920.00 ± 0.01
+    With ideal routing                    860.00 ± 0.01               920.00 ± 0.01
+    Lost to selfish routing  inconclusive (0.00 ± 0.01)  inconclusive (0.00 ± 0.01)
+
+    Each added road, with the rest of the proposal in place
+    New: BETTER
+      Total travel time falls by 40.00 ± 0.01 minutes (4.17%).
+
+    Each added road alone, in today's town
+    New: WORSE
+      Total travel time rises by 60.00 ± 0.01 minutes (6.98%).
+
+    Verdict: WORSE
+      Total travel time rises by 60.00 ± 0.01 minutes (6.98%).
+
+    """
+  expect_report(town, proposal, "--summary", expected)
 }
 
 test "a misspelled place gets a warning" with scenarios {

@@ -125,6 +125,12 @@ pub fn Network.has_same_links(self, other: Network) -> Bool {
   true
 }
 
+pub fn Network.has_same_junctions(self, other: Network) -> Bool {
+  other.junctions.all((place, _) => @junctions.has(place)) and @junctions.all((place, curve) => {
+    other.junctions.get(place) is some(twin) and curve.has_same_settings(twin)
+  })
+}
+
 pub spec fn Network.is_named(self, place: Int, name: Str) -> Bool {
   0 <= place < @places.size and @places[place].name == name
 }

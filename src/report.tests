@@ -11,7 +11,7 @@ const place_count = 4
 fn report_on(text: Str, proposal: Str) -> Text {
   today = town.parse(text)
   results = study.run(today.network, today.network_with(proposal), today.demands(), Limits {})
-  write(results, Detail { has_tables: false, has_routes: true })
+  write(results, Detail { has_routes: true })
 }
 
 test "a report has the model's routes, stranded trips and verdicts" (seed: u32) {
@@ -32,6 +32,7 @@ test "a report has the model's routes, stranded trips and verdicts" (seed: u32) 
 
   expect_routes(rows_under(report, "Routes before")[1..], today, trip_lines)
   expect_routes(rows_under(report, "Routes after")[1..], proposed, trip_lines)
+  expect_junctions(report, today, proposed)
   stranded = rows_under(report, "Trips with no possible").filter(row => row[0].starts_with("P"))
   expect stranded.sorted() == stranded_rows(today, proposed, trip_lines)
 
@@ -100,6 +101,7 @@ test "a road that would harm today's town is flagged, whatever else is proposed"
     "change SouthBridge capacity 40000",
     "close NorthBridge",
     "ban NorthBridge onto NorthRing at North",
+    "junction South minutes 30 capacity 4000",
   ] {
     if rng.chance(0.3) { proposal.add("{cover}\n") }
   }
@@ -122,6 +124,21 @@ test "every figure in a report is a number, however extreme the roads" (
     report = write(results, Detail { has_routes: true })
     expect not report.contains("Infinity") and not report.contains("NaN")
   }
+}
+
+test "so is every figure for a junction that the most trips pass twice" (curve: Curve) {
+  today = town.parse("""
+    road In A -> X minutes 1 capacity 1
+    road Out X -> B minutes 1 capacity 1
+    road Spur X <-> End minutes 1 capacity 1
+    ban In onto Out at X
+    trips A -> B {Int.max_value()}
+    """)
+  var proposed = copy today.network
+  proposed.junctions[1] = curve
+  results = study.run(today.network, proposed, today.demands(), Limits {})
+  report = write(results, Detail { has_routes: true })
+  expect not report.contains("Infinity") and not report.contains("NaN")
 }
 
 // A `ban` or an `allow` line.
@@ -163,6 +180,8 @@ fn random_lines(edit rng: random.Rng, edit network: Network, edit rules: List<Ru
     if rng.chance(0.3) {
       text.add("{random_place_rule(edit rng, network, edit rules)}\n")
     }
+
+    if rng.chance(0.15) { text.add("{random_junction(edit rng, edit network)}\n") }
   }
 
   apply_rules(edit network, rules)
@@ -182,6 +201,12 @@ fn random_road(edit rng: random.Rng, edit network: Network) -> Text {
 fn random_road_end(edit rng: random.Rng, network: Network) -> PlaceId {
   link = network.links[rng.below(network.links.size)]
   if rng.chance(0.5) { link.from } else { link.to }
+}
+
+fn random_junction(edit rng: random.Rng, edit network: Network) -> Text {
+  (place, minutes) = (random_road_end(edit rng, network), F64(rng.below(5)))
+  network.junctions[place] = Curve { minutes, capacity: 1, delay: 0 }
+  "junction P{place} minutes {minutes} capacity 1 delay 0"
 }
 
 fn random_place_rule(edit rng: random.Rng, network: Network, edit rules: List<Rule>) -> Text {
@@ -238,7 +263,11 @@ fn count_between(trip_lines: [Demand], from: PlaceId, to: PlaceId) -> Int {
 }
 
 fn least_minutes(network: Network, from: PlaceId, to: PlaceId) -> Int? {
-  samples.least_cost(network, network.links.map(link => F64(link.curve.minutes)), from, to).to_int()
+  samples.least_cost(network, site_minutes(network), from, to).to_int()
+}
+
+fn site_minutes(network: Network) -> List<F64> {
+  samples.curves(network).map(curve => F64(curve.minutes))
 }
 
 fn expect_routes(rows: [List<Text>], network: Network, trip_lines: [Demand]) {
@@ -251,11 +280,36 @@ fn expect_routes(rows: [List<Text>], network: Network, trip_lines: [Demand]) {
       for row in listed {
         route = links_along(network, from, row[4..].filter(word => word.starts_with("R")))
         expect samples.is_legal(network, from, to, route)
-        minutes = route.sum(link => F64(network.links[link].curve.minutes))
+        minutes = samples.sites(network, route).sum(site => site_minutes(network)[site])
         expect minutes.to_int() == least and row[3].to_float() == minutes
       }
     }
   }
+}
+
+// Each junction's flow is just the passes that the printed routes make there.
+fn expect_junctions(report: Str, today: Network, proposed: Network) {
+  expect report.contains("Junctions") == not proposed.junctions.is_empty()
+  if proposed.junctions.is_empty() { return }
+  expect rows_under(report, "Junctions")[2..].map(row => row[..3].join(" "))
+    == proposed.junctions.map((place, _) => {
+      before = passes_cell(rows_under(report, "Routes before")[1..], today, place)
+      "P{place} {before} {passes_cell(rows_under(report, "Routes after")[1..], proposed, place)}"
+    })
+}
+
+fn passes_cell(rows: [List<Text>], network: Network, place: PlaceId) -> Text {
+  if not network.junctions.has(place) { return "-" }
+  var passes = 0.0
+  for row in rows {
+    from = row[0][1..].to_int() else panic("it isn't a place")
+    trips = row[2].to_float() else panic("it isn't a number")
+    for step, link in links_along(network, from, row[4..].filter(word => word.starts_with("R"))) {
+      if step > 0 and network.links[link].from == place { passes += trips }
+    }
+  }
+
+  passes.to_fixed(1)
 }
 
 fn links_along(network: Network, from: PlaceId, names: [Text]) -> List<LinkId> {
@@ -329,6 +383,7 @@ fn plain_verdicts(today: Network, proposed: Network, trip_lines: [Demand]) -> Li
 }
 
 fn changes_more_than(opened: [LinkId], today: Network, proposed: Network) -> Bool {
+  if proposed.junctions != today.junctions { return true }
   for id, link in proposed.links {
     if opened.has(id) { continue }
     if link.is_open != (today.links.get(id)?.is_open else false) { return true }
@@ -360,6 +415,12 @@ fn today_plus(opened: [LinkId], today: Network, proposed: Network) -> Network {
       source = if opened.has(id) or opened.has(next) { proposed } else { today }
       if source.links[id].banned_next.has(next) { network.ban_turn(at, next_at) }
     }
+  }
+
+  road = proposed.links[opened[0]]
+  for place in 0..today.places.size {
+    source = if place == road.from or place == road.to { proposed } else { today }
+    if source.junctions.get(place) is some(curve) { network.junctions[place] = curve }
   }
 
   network

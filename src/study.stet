@@ -1,8 +1,9 @@
 // Solves a town with selfish and with ideal routing, before and after a proposed change.
 import parallel
+import ./curve { Curve }
 import ./effect { Effect }
 import ./estimate { Estimate }
-import ./network { Link, LinkId, Network }
+import ./network { Link, LinkId, Network, PlaceId }
 import ./outcome { Outcome }
 import ./solver { Limits, accounts_for }
 import ./through { ThroughBans }
@@ -54,6 +55,7 @@ pub fn run(today: Network, proposed: Network?, demands: [Demand], limits: Limits
   // Each is also judged alone, in the same order, unless one of them is the whole proposal.
   claim if proposed is some(network) {
     if result.additions is [only]
+        and today.has_same_junctions(network)
         and with_road_alone(today, network, only.road).has_same_links(network) {
       result.additions_alone.is_empty()
     } else {
@@ -91,7 +93,9 @@ pub fn run(today: Network, proposed: Network?, demands: [Demand], limits: Limits
   })
 
   // It can also hide behind another change, such as a road that does the same harm.
-  is_whole = roads is [only] and with_road_alone(today, changed, only).has_same_links(changed)
+  is_whole = roads is [only]
+    and today.has_same_junctions(changed)
+    and with_road_alone(today, changed, only).has_same_links(changed)
   additions_alone = parallel.map(if is_whole { [] } else { roads }, road => {
     alone = outcome.of(with_road_alone(today, changed, road), demands, :selfish, limits)
     Addition {
@@ -152,8 +156,8 @@ fn without_road(before: Network, after: Network, road: Text) -> Network {
   network
 }
 
-// Returns today's network, plus the directions of this road that the change opens. The change's
-// other new links keep their ids, but are closed.
+// Returns today's network, plus the directions of this road that the change opens and the junctions
+// at its ends. The change's other new links keep their ids, but are closed.
 fn with_road_alone(before: Network, after: Network, road: Text) -> Network {
   require before.links.size <= after.links.size
   claim result.places == after.places and result.links.size == after.links.size
@@ -187,6 +191,7 @@ fn with_road_alone(before: Network, after: Network, road: Text) -> Network {
   }
 
   var network = copy after
+  network.junctions = junctions_alone(before, after, road)
   network.through_bans = ThroughBans {
     places: before.through_bans.places,
     places_for_added: after.through_bans.places,
@@ -210,6 +215,17 @@ fn with_road_alone(before: Network, after: Network, road: Text) -> Network {
   }
 
   network
+}
+
+fn junctions_alone(before: Network, after: Network, road: Text) -> Map<PlaceId, Curve> {
+  var junctions = copy before.junctions
+  for link in after.links {
+    if link.road != road { continue }
+    if after.junctions.get(link.from) is some(curve) { junctions[link.from] = curve }
+    if after.junctions.get(link.to) is some(curve) { junctions[link.to] = curve }
+  }
+
+  junctions
 }
 
 // Whether the link exists today, and isn't a direction of this road that the change reopens.
