@@ -93,7 +93,7 @@ pub fn Network.junction_at(self, place: PlaceId) -> SiteId? {
 
 // Returns a junction for each time that the route passes one.
 pub fn Network.junctions_on(self, route: [LinkId]) -> List<SiteId> {
-  if route.is_empty() { return [] }
+  if route.is_empty() or @junctions.is_empty() { return [] }
   route[1..].filter_map(link => @junction_at(@links[link].from))
 }
 

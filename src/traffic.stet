@@ -52,9 +52,13 @@ fn Routing.cost(self, curve: Curve, flow: F64) -> F64 {
   curve.minutes + @delay_weight(curve) * curve.delay_at(flow)
 }
 
+// Looking for junctions at each step would slow a town that has none by about a fifth.
+fn Traffic.has_junctions(self) -> Bool { @curves.size > @junctions.size }
+
 pub fn Traffic.cost_of(self, route: [LinkId]) -> F64 {
   claim identical(result, route_cost(@network, @costs, route))
 
+  if not @has_junctions() { return route.sum(link => @costs[link]) }
   var total = 0.0
   for step, link in route {
     pass = if step > 0 and @junctions[link] is some(junction) { @costs[junction] } else { 0.0 }
@@ -67,6 +71,7 @@ pub fn Traffic.cost_of(self, route: [LinkId]) -> F64 {
 // Visits each of the route's links, and then a junction for each time that it passes one.
 pub fn Traffic.each_site(self, route: [LinkId], visit: fn(SiteId)) {
   for link in route { visit(link) }
+  if not @has_junctions() { return }
   for step in 1..route.size {
     if @junctions[route[step]] is some(junction) { visit(junction) }
   }
