@@ -82,19 +82,40 @@ pub fn Network.set_bans(edit self, link: LinkId, take banned_next: List<LinkId>)
 pub fn Network.site_count(self) -> Size { @links.size + @junctions.size }
 
 pub fn Network.site_curves(self) -> List<Curve> {
+  claim result.size == @links.size + @junctions.size
+
   @links.map(link => link.curve) + @junctions.values()
 }
 
 // Returns none if the place is free.
 pub fn Network.junction_at(self, place: PlaceId) -> SiteId? {
+  claim (result is none) == not @junctions.has(place)
+
+  // The site is that junction's alone, and has its settings.
+  claim if result is some(site) {
+    site >= @links.size
+      and @junctions.keys().get(site - @links.size) == place
+      and identical(@junctions.values().get(site - @links.size), @junctions.get(place))
+  }
+
   position = try @junctions.position(place)
   @links.size + position
 }
 
 // Returns a junction for each time that the route passes one.
 pub fn Network.junctions_on(self, route: [LinkId]) -> List<SiteId> {
+  // Each pass counts exactly once, and starting or ending at a place isn't one.
+  claim every junction: SiteId {
+    result.count(site => site == junction)
+      == route[min(1, route.size)..].count(link => @junction_before(link) == junction)
+  }
+
   if route.is_empty() or @junctions.is_empty() { return [] }
   route[1..].filter_map(link => @junction_at(@links[link].from))
+}
+
+spec fn Network.junction_before(self, link: Int) -> SiteId? {
+  @junction_at(try @links.get(link)?.from)
 }
 
 // Whether any kind of ban covers the turn from one link onto another that starts at its end.
@@ -185,7 +206,11 @@ pub spec fn route_cost(network: Network, costs: [F64], route: [LinkId]) -> F64 {
 
 // The cost of passing the place where a link starts, and then driving the link.
 pub spec fn onward_cost(network: Network, costs: [F64], link: Int) -> F64 {
-  start = network.links.get(link)?.from else return 0
-  pass = if network.junction_at(start) is some(site) { costs.get(site) else 0 } else { 0.0 }
-  pass + (costs.get(link) else 0)
+  opaque
+
+  claim if (every cost in costs { cost >= 0 }) { 0 <= (costs.get(link) else 0) <= result }
+
+  drive = costs.get(link) else 0
+  junction = network.junction_before(link) else return drive
+  (costs.get(junction) else 0) + drive
 }

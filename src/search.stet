@@ -4,7 +4,7 @@
 // depend on the way in. The fastest route may even pass a junction twice. A link costs the same
 // whichever link it's entered from, and so does the junction before it. Only starting on it is
 // cheaper, and that's tried first, so the first way that's found onto it is the fastest.
-import ./network { LinkId, Network, PlaceId, route_cost }
+import ./network { LinkId, Network, PlaceId, onward_cost, route_cost }
 
 part proofs/fastest, proofs/search
 
@@ -50,7 +50,7 @@ pub fn from(network: Network, costs: [F64], origin: PlaceId) -> Tree {
     enqueue(edit queue, Arrival { cost: costs[link], link })
   }
 
-  spec var times = costs  // when the far end of each link is reached
+  spec var times = costs[..network.links.size]  // when the far end of each link is reached
   spec var now = 0.0
   loop {
     invariant are_legal(network, origin, entries)
@@ -73,12 +73,12 @@ pub fn from(network: Network, costs: [F64], origin: PlaceId) -> Tree {
 
     // Time never runs backward, since this is the earliest arrival that's left.
     prove now <= arrival.cost and identical(arrival.cost, times[arrival.link])
-    proof time_moves_on(costs, entries, times, now, arrival.cost)
+    proof time_moves_on(network, costs, entries, times, now, arrival.cost)
     spec past_times = times
     spec past_entries = entries
     spec past_arrivals = arrivals
     spec now = arrival.cost
-    spec times = times_from(now, costs, entries, times)
+    spec times = times_from(now, network, costs, entries, times)
 
     place = network.links[arrival.link].to
     if arrivals[place] is none { arrivals[place] = arrival }
@@ -88,12 +88,20 @@ pub fn from(network: Network, costs: [F64], origin: PlaceId) -> Tree {
     prove is_followed(network, entries, arrivals, arrival.link)
     prove is_prompt(network, costs, arrivals, times, arrival.link)
     prove every link in 0..entries.size {
+      if is_reached(past_entries, link) {
+        is_reached(entries, link) and identical(times[link], past_times[link])
+      }
+    }
+
+    prove every link in 0..entries.size {
       if is_reached(past_entries, link)
           and is_followed(network, past_entries, past_arrivals, link)
           and is_prompt(network, costs, past_arrivals, past_times, link) {
         is_followed(network, entries, arrivals, link)
           and is_prompt(network, costs, arrivals, times, link)
       }
+    } by {
+      stays_prompt(network, costs, past_entries, past_arrivals, past_times, times, link)
     }
   }
 
@@ -128,19 +136,20 @@ fn take_turns(
     and arrival.cost >= 0
     and every cost in costs { cost >= 0 }
   claim are_in_heap_order(queue.items())
-  claim are_old_or_follow(arrival, costs, old entries, old queue.items(), queue.items())
+  claim are_old_or_follow(network, arrival, costs, old entries, old queue.items(), queue.items())
   claim has_spread(network, arrival.link, old entries, old queue.items(), entries, queue.items())
   claim every next in 0..entries.size {
     if network.may_turn(arrival.link, next) { is_reached(entries, next) }
   }
 
   place = network.links[arrival.link].to
-  pass = if network.junction_at(place) is some(junction) { costs[junction] } else { 0.0 }
+  junction = network.junction_at(place)
   for next in network.places[place].exits {
     if entries[next] is not :unreached { continue }
     if not network.links[next].is_open or network.bans(arrival.link, next) { continue }
     entries[next] = :after(arrival.link)
-    enqueue(edit queue, Arrival { cost: arrival.cost + (pass + costs[next]), link: next })
+    onward = if junction is some(site) { costs[site] + costs[next] } else { costs[next] }
+    enqueue(edit queue, Arrival { cost: arrival.cost + onward, link: next })
   }
 }
 

@@ -148,6 +148,9 @@ fn without_road(before: Network, after: Network, road: Text) -> Network {
     })
   }
 
+  claim identical(result.junctions, after.junctions)
+  claim identical(result.through_bans, after.through_bans)
+
   var network = copy after
   for id, link in after.links {
     if link.road == road and not was_open(before, id) { network.set_open(id, false) }
@@ -160,6 +163,7 @@ fn without_road(before: Network, after: Network, road: Text) -> Network {
 // at its ends. The change's other new links keep their ids, but are closed.
 fn with_road_alone(before: Network, after: Network, road: Text) -> Network {
   require before.links.size <= after.links.size
+  require before.through_bans.added_links.is_empty(), after.through_bans.added_links.is_empty()
   claim result.places == after.places and result.links.size == after.links.size
   claim every id, link in result.links {
     link.from == after.links[id].from and link.to == after.links[id].to
@@ -190,6 +194,19 @@ fn with_road_alone(before: Network, after: Network, road: Text) -> Network {
     }
   }
 
+  // The same goes for through traffic.
+  claim every id, link in result.links {
+    every next in 0..result.links.size {
+      if is_added(before, after, road, id) or is_added(before, after, road, next) {
+        result.through_bans.cover(id, next, link.to) == after.through_bans.cover(id, next, link.to)
+      } else if before.is_open(id) and before.is_open(next) {
+        result.through_bans.cover(id, next, link.to) == before.through_bans.cover(id, next, link.to)
+      }
+    }
+  }
+
+  claim are_junctions_alone(result.junctions, before, after, road)
+
   var network = copy after
   network.junctions = junctions_alone(before, after, road)
   network.through_bans = ThroughBans {
@@ -198,6 +215,11 @@ fn with_road_alone(before: Network, after: Network, road: Text) -> Network {
   }
 
   for id, link in after.links {
+    invariant every other in 0..after.links.size {
+      network.through_bans.added_links.has(other)
+        == (other < id and not stays_as_today(before, after, road, other))
+    }
+
     if not stays_as_today(before, after, road, id) {
       network.through_bans.added_links.add(id)
       network.set_open(id, link.is_open and link.road == road)
@@ -217,7 +239,31 @@ fn with_road_alone(before: Network, after: Network, road: Text) -> Network {
   network
 }
 
+// The road's ends have the proposal's junctions, and the other places have today's.
+spec fn are_junctions_alone(
+  junctions: Map<PlaceId, Curve>,
+  before: Network,
+  after: Network,
+  road: Text,
+) -> Bool {
+  every place: PlaceId {
+    is_proposed = after.junctions.has(place) and is_end(after.links, road, place)
+    identical(
+      junctions.get(place),
+      if is_proposed { after.junctions.get(place) } else { before.junctions.get(place) },
+    )
+  }
+}
+
+spec fn is_end(links: [Link], road: Text, place: PlaceId) -> Bool {
+  any link in links {
+    link.road == road and (link.from == place or link.to == place)
+  }
+}
+
 fn junctions_alone(before: Network, after: Network, road: Text) -> Map<PlaceId, Curve> {
+  claim are_junctions_alone(result, before, after, road)
+
   var junctions = copy before.junctions
   for link in after.links {
     if link.road != road { continue }

@@ -12,6 +12,8 @@ pub data ThroughBans {
 
 // Whether they ban the turn from one link onto the next, which meet at this place.
 pub fn ThroughBans.cover(self, link: LinkId, next: LinkId, at: PlaceId) -> Bool {
+  claim if @added_links.is_empty() { result == @places.has(at) }
+
   if @added_links.has(link) or @added_links.has(next) {
     @places_for_added.has(at)
   } else {

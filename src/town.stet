@@ -15,6 +15,14 @@ data UTurnBans {
 
 fn UTurnBans.cover(self, place: Text) -> Bool { @places.get(place) else @elsewhere }
 
+fn UTurnBans.set(edit self, at: Text?, is_banned: Bool) {
+  if at is some(place) {
+    @places[place] = is_banned
+  } else {
+    self = UTurnBans { elsewhere: is_banned }
+  }
+}
+
 pub type Town {
   pub readonly network: Network = Network.new(),
   pub readonly total_trips: Trips = 0,
@@ -29,6 +37,9 @@ pub type Town {
   claim every pair, count in @trips {
     pair.0 < @network.places.size and pair.1 < @network.places.size and count > 0
   }
+
+  claim every place in @network.through_bans.places { place < @network.places.size }
+  claim every place, _ in @network.junctions { place < @network.places.size }
 
   // A name finds the one place that has it, or all the links of the road that has it.
   claim every name, id in @places { @network.is_named(id, name) }
@@ -50,7 +61,7 @@ pub type Town {
 pub data BadLine { number: Int, message: Text }
 
 pub fn parse(text: Str) -> Town {
-  // The town has just the roads, closures, bans and trips that the lines of the text give it.
+  // The town has just the roads, closures, bans, junctions and trips that the text's lines give it.
   claim if succeeds {
     identical(result.lines, meaning.statements(lines_of(text))) and result.is_as_described()
   }
@@ -78,14 +89,20 @@ pub fn Town.network_with(self, proposal: Str) -> Network {
   proposed.network
 }
 
-pub spec fn Town.is_as_described(self) -> Bool {
-  meaning.describe(@lines, @network) and @names_only_its_roads() and @has_trips_of_lines()
+pub spec fn Town.is_as_described(self) -> Bool { @is_described_by(@lines) }
+
+spec fn Town.is_described_by(self, lines: [Statement]) -> Bool {
+  meaning.describe(lines, @network)
+    and @names_only_its_roads(lines)
+    and @names_only_its_places(lines)
+    and @has_u_turn_bans_of(lines)
+    and @has_trips_of(lines)
 }
 
-spec fn Town.has_trips_of_lines(self) -> Bool {
+spec fn Town.has_trips_of(self, lines: [Statement]) -> Bool {
   every from: Text {
     every to: Text {
-      @trips_between(from, to) == meaning.trips_between(@lines, from, to)
+      @trips_between(from, to) == meaning.trips_between(lines, from, to)
     }
   }
 }
@@ -95,16 +112,34 @@ spec fn Town.trips_between(self, from: Text, to: Text) -> Int {
   @trips.get((start, end)) else 0
 }
 
-// So a new road starts out open, and with no bans.
-spec fn Town.names_only_its_roads(self) -> Bool {
+// So a new road starts out open, and with no bans but those of the `u-turns` lines.
+spec fn Town.names_only_its_roads(self, lines: [Statement]) -> Bool {
   (every way: Way {
-    if meaning.is_closed(@lines, way) { @roads.has(way.road) }
+    if meaning.is_closed(lines, way) { @roads.has(way.road) }
   })
     and every way: Way {
       every next: Way {
-        if meaning.is_banned(@lines, way, next) { @roads.has(way.road) and @roads.has(next.road) }
+        if not (@roads.has(way.road) and @roads.has(next.road)) {
+          meaning.is_banned(lines, way, next)
+            == (meaning.is_u_turn(way, next) and meaning.are_u_turns_banned(lines, way.to))
+        }
       }
     }
+}
+
+// So a new place starts out free, and open to through traffic.
+spec fn Town.names_only_its_places(self, lines: [Statement]) -> Bool {
+  every name: Text {
+    if not @places.has(name) {
+      not meaning.is_through_banned(lines, name) and meaning.junction_settings(lines, name) is none
+    }
+  }
+}
+
+spec fn Town.has_u_turn_bans_of(self, lines: [Statement]) -> Bool {
+  every place: Text {
+    @u_turn_bans.cover(place) == meaning.are_u_turns_banned(lines, place)
+  }
 }
 
 fn lines_of(text: Str) -> List<Str> { text.trim_prefix("\u{feff}").lines() }
@@ -181,38 +216,41 @@ pub fn Town.demands(self) -> List<Demand> {
 fn Town.apply(edit self, line: Statement) {
   proved require @is_as_described()
   claim if succeeds { identical(@lines, old @lines + [line]) }
-  claim if succeeds { meaning.has_roads_of(@lines, @network) }
-  claim if succeeds { meaning.has_closures_of(@lines, @network) }
-  claim if succeeds { meaning.has_bans_of(@lines, @network) }
-  claim if succeeds { @names_only_its_roads() }
-  claim if succeeds { @has_trips_of_lines() }
+  claim if succeeds { @is_as_described() }
   claim @network.has_places_of(old @network)
   claim @network.has_links_of(old @network)
 
-  @lines = proof_only(@lines + [line])
   match line {
     :road(road) => @add_road(road)
-    :change(stretch, settings) => for link in @links_of(stretch) {
-      @network.set_curve(link, changed(@network.links[link].curve, settings))
-    }
+    :change(stretch, settings) => @change(stretch, settings)
     :close(stretch) => @set_open(stretch, false)
     :open(stretch) => @set_open(stretch, true)
-    :ban(turn) => {
-      (link, next) = @links_of_turn(turn)
-      @network.ban_turn(link, next)
-    }
-    :allow(turn) => {
-      (link, next) = @links_of_turn(turn)
-      @network.allow_turn(link, next)
-    }
-    :through(at, is_banned) => @set_through(@road_end_named(at), is_banned)
+    :ban(turn) => @set_turn(turn, is_banned: true)
+    :allow(turn) => @set_turn(turn, is_banned: false)
+    :through(at, is_banned) => @set_through(at, is_banned)
     :u_turns(at, is_banned) => @set_u_turns(at, is_banned)
     :junction(at, settings) => @set_junction(at, settings)
     :trips(from, to, count) => @add_trips(from, to, count)
   }
+
+  @lines = proof_only(@lines + [line])
+}
+
+fn Town.change(edit self, stretch: Stretch, settings: Settings) {
+  proved require @is_as_described()
+  claim if succeeds { @is_described_by(@lines + [:change(stretch, settings)]) }
+
+  for link in @links_of(stretch) {
+    @network.set_curve(link, changed(@network.links[link].curve, settings))
+  }
 }
 
 fn Town.set_open(edit self, stretch: Stretch, is_open: Bool) {
+  proved require @is_as_described()
+  claim if succeeds {
+    @is_described_by(@lines + [if is_open { :open(stretch) } else { :close(stretch) }])
+  }
+
   claim @network.places == old @network.places and @network.links.size == old @network.links.size
   claim if succeeds {
     every id, link in old @network.links {
@@ -231,29 +269,121 @@ fn Town.set_open(edit self, stretch: Stretch, is_open: Bool) {
   }
 }
 
-fn Town.set_through(edit self, place: PlaceId, is_banned: Bool) {
+fn Town.set_turn(edit self, turn: Turn, is_banned: Bool) {
+  proved require @is_as_described()
+
+  spec lines = (old @lines) + [if is_banned { Statement.ban(turn) } else { :allow(turn) }]
+  claim if succeeds { @is_described_by(lines) }
+
+  (link, next) = @links_of_turn(turn)
+  if is_banned { @network.ban_turn(link, next) } else { @network.allow_turn(link, next) }
+
+  prove @differs_only_in_turns(old self)
+  prove every id, entry in old @network.links {
+    every exit_id, _ in old @network.links {
+      @network.links[id].banned_next.has(exit_id)
+        == if (id, exit_id) == (link, next) { is_banned } else { entry.banned_next.has(exit_id) }
+    }
+  }
+
+  prove every id, entry in old @network.links {
+    every exit_id, exit in old @network.links {
+      @network.links[id].banned_next.has(exit_id)
+        == meaning.is_banned(lines, way_of(old @network, entry), way_of(old @network, exit))
+    }
+  }
+
+  prove every id, entry in @network.links {
+    way_of(@network, entry) == way_of(old @network, (old @network.links)[id])
+  }
+}
+
+fn Town.set_through(edit self, at: Text, is_banned: Bool) {
+  proved require @is_as_described()
+  claim if succeeds { @is_described_by(@lines + [:through(at, is_banned)]) }
+
+  place = @road_end_named(at)
   edit places = @network.through_bans.places
   if is_banned { places.add(place) } else { places.swap_remove(place) }
 }
 
 fn Town.set_u_turns(edit self, at: Text?, is_banned: Bool) {
-  if at is some(name) {
-    exits = @network.places[@road_end_named(name)].exits
-    for back in exits { @set_u_turn_onto(back, is_banned) }
-    @u_turn_bans.places[name] = is_banned
-  } else {
-    for back in 0..@network.links.size { @set_u_turn_onto(back, is_banned) }
-    @u_turn_bans = UTurnBans { elsewhere: is_banned }
+  proved require @is_as_described()
+  claim if succeeds { @is_described_by(@lines + [:u_turns(at, is_banned)]) }
+
+  @set_built_u_turns(at, is_banned)
+  @u_turn_bans.set(at, is_banned)
+}
+
+fn Town.set_built_u_turns(edit self, at: Text?, is_banned: Bool) {
+  claim @differs_only_in_turns(old self)
+  claim if succeeds {
+    every id, link in old @network.links {
+      every next_id, next in old @network.links {
+        is_covered = link.road == next.road
+          and link.to == next.from
+          and (at is none or at == (old @network).name_of(link.to))
+        @network.links[id].banned_next.has(next_id)
+          == if is_covered { is_banned } else { link.banned_next.has(next_id) }
+      }
+    }
+  }
+
+  exits = @exits_at(at)
+  for done, back in exits {
+    invariant @differs_only_in_turns(old self)
+    invariant every id, link in old @network.links {
+      every next_id, next in old @network.links {
+        is_covered = link.road == next.road and link.to == next.from and exits[..done].has(next_id)
+        @network.links[id].banned_next.has(next_id)
+          == if is_covered { is_banned } else { link.banned_next.has(next_id) }
+      }
+    }
+
+    @set_u_turn_onto(back, is_banned)
   }
 }
 
-// A one-way road has no U-turns.
-fn Town.set_u_turn_onto(edit self, back: LinkId, is_banned: Bool) {
-  link = @roads[@network.links[back].road].first_where(other => other != back) else return
-  if is_banned { @network.ban_turn(link, back) } else { @network.allow_turn(link, back) }
+// With no place, it returns the exits of them all.
+fn Town.exits_at(self, at: Text?) -> List<LinkId> {
+  claim if succeeds {
+    every id, link in @network.links {
+      result.has(id) == (at is none or at == @network.name_of(link.from))
+    }
+  }
+
+  name = at else return List.filled_by(@network.links.size, id => LinkId(id))
+  copy @network.places[@road_end_named(name)].exits
 }
 
-fn Town.set_junction(edit self, at: Str, settings: Settings) {
+fn Town.set_u_turn_onto(edit self, back: LinkId, is_banned: Bool) {
+  claim @differs_only_in_turns(old self)
+  claim every id, link in old @network.links {
+    every next_id, next in old @network.links {
+      is_covered = link.road == next.road and link.to == next.from and next_id == back
+      @network.links[id].banned_next.has(next_id)
+        == if is_covered { is_banned } else { link.banned_next.has(next_id) }
+    }
+  }
+
+  // A one-way road has no U-turns.
+  exit = @network.links[back]
+  entry = @roads[exit.road].first_where(id => @network.links[id].to == exit.from) else return
+  if is_banned { @network.ban_turn(entry, back) } else { @network.allow_turn(entry, back) }
+}
+
+spec fn Town.differs_only_in_turns(self, earlier: Town) -> Bool {
+  @network.places == earlier.network.places
+    and @network.links.size == earlier.network.links.size
+    and every id, link in earlier.network.links {
+      identical(@network.links[id], Link { ..link, banned_next: @network.links[id].banned_next })
+    }
+}
+
+fn Town.set_junction(edit self, at: Text, settings: Settings) {
+  proved require @is_as_described()
+  claim if succeeds { @is_described_by(@lines + [:junction(at, settings)]) }
+
   place = @road_end_named(at)
   @network.junctions[place] = new_curve(settings, "a junction")
 }
@@ -275,6 +405,9 @@ fn changed(curve: Curve, settings: Settings) -> Curve {
 }
 
 fn Town.add_road(edit self, road: Road) {
+  proved require @is_as_described()
+  claim if succeeds { @is_described_by(@lines + [:road(road)]) }
+
   if @roads.has(road.name) {
     fail Mistake { message: "there's already a road \"{road.name}\"" }
   }
@@ -286,6 +419,19 @@ fn Town.add_road(edit self, road: Road) {
   curve = new_curve(road.settings, "a road")
   from = @place_named(road.from)
   to = @place_named(road.to)
+  @add_links(road, from, to, curve)
+}
+
+fn Town.add_links(edit self, road: Road, from: PlaceId, to: PlaceId, curve: Curve) {
+  proved require @is_as_described() and not @roads.has(road.name) and from != to
+  proved require @network.is_named(from, road.from) and @network.is_named(to, road.to)
+
+  spec lines = (old @lines) + [:road(road)]
+  claim meaning.has_roads_of(lines, @network)
+  claim meaning.has_closures_of(lines, @network)
+  claim meaning.has_bans_of(lines, @network)
+  claim @is_described_by(lines)
+
   there = @network.add_link(road.name, from, to, curve)
   var links: List<LinkId> = [there]
   if road.is_two_way {
@@ -300,7 +446,10 @@ fn Town.add_road(edit self, road: Road) {
 }
 
 // A place that no road reaches is no mistake, since a proposal may connect it.
-fn Town.add_trips(edit self, from: Str, to: Str, count: Trips) {
+fn Town.add_trips(edit self, from: Text, to: Text, count: Trips) {
+  proved require @is_as_described()
+  claim if succeeds { @is_described_by(@lines + [:trips(from, to, count)]) }
+
   if count == 0 { return }
   pair = (@place_named(from), @place_named(to))
   if count > Int.max_value() - @total_trips {
@@ -314,6 +463,7 @@ fn Town.add_trips(edit self, from: Str, to: Str, count: Trips) {
 // Adds the place if it's new.
 fn Town.place_named(edit self, name: Str) -> PlaceId {
   claim @network.is_named(result, name)
+  claim if (old self).is_as_described() { @is_as_described() }
 
   if @places.get(name) is some(known) { return known }
   place = @network.add_place(name)

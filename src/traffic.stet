@@ -12,10 +12,12 @@ pub type Traffic {
   routing: Routing,
   curves: List<Curve>,
   junctions: List<SiteId?>,  // for each link, the one where it starts
+  has_junctions: Bool,  // Looking for them at each step would slow a town that has none by a fifth.
   pub readonly flows: List<F64>,
   pub readonly costs: List<F64>,
 }
   claim @junctions == @network.links.map(link => @network.junction_at(link.from))
+  claim @has_junctions == not @network.junctions.is_empty()
 
 pub fn Traffic.new(network: Network, routing: Routing, take flows: List<F64>) -> Traffic {
   require flows.size == network.site_count()
@@ -25,7 +27,15 @@ pub fn Traffic.new(network: Network, routing: Routing, take flows: List<F64>) ->
   curves = network.site_curves()
   junctions = network.links.map(link => network.junction_at(link.from))
   costs = List.filled_by(flows.size, site => routing.cost(curves[site], flows[site]))
-  Traffic { network: proof_only(network), routing, curves, junctions, flows, costs }
+  Traffic {
+    network: proof_only(network),
+    routing,
+    curves,
+    junctions,
+    has_junctions: not network.junctions.is_empty(),
+    flows,
+    costs,
+  }
 }
 
 pub spec fn costs_at(network: Network, routing: Routing, flows: [F64]) -> [F64] {
@@ -52,26 +62,34 @@ fn Routing.cost(self, curve: Curve, flow: F64) -> F64 {
   curve.minutes + @delay_weight(curve) * curve.delay_at(flow)
 }
 
-// Looking for junctions at each step would slow a town that has none by about a fifth.
-fn Traffic.has_junctions(self) -> Bool { @curves.size > @junctions.size }
-
 pub fn Traffic.cost_of(self, route: [LinkId]) -> F64 {
   claim identical(result, route_cost(@network, @costs, route))
 
-  if not @has_junctions() { return route.sum(link => @costs[link]) }
+  if not @has_junctions {
+    proof without_junctions(@network, @costs, route)
+    return route.sum(link => @costs[link])
+  }
+
   var total = 0.0
   for step, link in route {
-    pass = if step > 0 and @junctions[link] is some(junction) { @costs[junction] } else { 0.0 }
-    total += pass + @costs[link]
+    junction = if step == 0 { none } else { @junctions[link] }
+    total += if junction is some(site) { @costs[site] + @costs[link] } else { @costs[link] }
   }
 
   total
 }
 
+proof fn without_junctions(network: Network, costs: [F64], route: [LinkId]) {
+  require network.junctions.is_empty()
+  claim identical(route_cost(network, costs, route), route.sum(link => costs.get(link) else 0))
+
+  if route.size > 0 { without_junctions(network, costs, route[..route.size - 1]) }
+}
+
 // Visits each of the route's links, and then a junction for each time that it passes one.
 pub fn Traffic.each_site(self, route: [LinkId], visit: fn(SiteId)) {
   for link in route { visit(link) }
-  if not @has_junctions() { return }
+  if not @has_junctions { return }
   for step in 1..route.size {
     if @junctions[route[step]] is some(junction) { visit(junction) }
   }

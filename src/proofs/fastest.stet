@@ -30,7 +30,7 @@ spec fn is_in_order(
 ) -> Bool {
   now >= 0
     and starts_at_once(network, costs, origin, times)
-    and (every link, time in times { 0 <= time <= now + costs[link] })
+    and (every link, time in times { 0 <= time <= now + onward_cost(network, costs, link) })
     and every earliest in arrivals {
       if earliest is some(arrival) { 0 <= arrival.cost <= now }
     }
@@ -38,7 +38,7 @@ spec fn is_in_order(
 
 spec fn starts_at_once(network: Network, costs: [F64], origin: PlaceId, times: [F64]) -> Bool {
   times.size == network.links.size
-    and costs.size == times.size
+    and costs.size >= times.size
     and every id, link in network.links {
       if link.is_open and link.from == origin { 0 <= times[id] <= costs[id] }
     }
@@ -53,13 +53,15 @@ spec fn is_prompt(
   link: Int,
 ) -> Bool {
   times.size == network.links.size
-    and costs.size == times.size
+    and costs.size >= times.size
     and network.is_open(link)
     and network.links[link].to < arrivals.size
     and arrivals[network.links[link].to] is some(earliest)
     and 0 <= earliest.cost <= times[link]
     and every next in 0..times.size {
-      if network.may_turn(link, next) { 0 <= times[next] <= times[link] + costs[next] }
+      if network.may_turn(link, next) {
+        0 <= times[next] <= times[link] + onward_cost(network, costs, next)
+      }
     }
 }
 
@@ -81,22 +83,29 @@ spec fn are_queued_or_prompt(
 }
 
 // Any link that's reached for the first time is entered now.
-spec fn times_from(now: F64, costs: [F64], entries: [Entry], times: [F64]) -> [F64] {
+spec fn times_from(
+  now: F64,
+  network: Network,
+  costs: [F64],
+  entries: [Entry],
+  times: [F64],
+) -> [F64] {
   claim result.size == times.size
   claim every link, time in times {
     identical(
       result[link],
-      if is_reached(entries, link) { time } else { now + (costs.get(link) else 0) },
+      if is_reached(entries, link) { time } else { now + onward_cost(network, costs, link) },
     )
   }
 
   range_list(0, times.size).map(link => {
-    if is_reached(entries, link) { times[link] } else { now + (costs.get(link) else 0) }
+    if is_reached(entries, link) { times[link] } else { now + onward_cost(network, costs, link) }
   })
 }
 
 // Whatever is new in the queue is for a link that's entered straight after this arrival.
 spec fn are_old_or_follow(
+  network: Network,
   arrival: Arrival,
   costs: [F64],
   old_entries: [Entry],
@@ -105,20 +114,49 @@ spec fn are_old_or_follow(
 ) -> Bool {
   every queued in queue {
     is_among(queued, old_queue)
-      or (queued.link < costs.size
+      or (queued.link < network.links.size
         and not is_reached(old_entries, queued.link)
-        and identical(queued.cost, arrival.cost + costs[queued.link]))
+        and arrival.cost <= queued.cost
+        and identical(queued.cost, arrival.cost + onward_cost(network, costs, queued.link)))
   }
 }
 
-proof fn time_moves_on(costs: [F64], entries: [Entry], times: [F64], now: F64, later: F64) {
-  require 0 <= now <= later, times.size == costs.size
-  require every link, time in times { 0 <= time <= now + costs[link] }
+proof fn time_moves_on(
+  network: Network,
+  costs: [F64],
+  entries: [Entry],
+  times: [F64],
+  now: F64,
+  later: F64,
+) {
+  require 0 <= now <= later
+  require every link, time in times { 0 <= time <= now + onward_cost(network, costs, link) }
 
-  spec later_times = times_from(later, costs, entries, times)
-  claim every link in 0..times.size { 0 <= later_times[link] <= later + costs[link] } by {
-    adding_keeps_order(now, later, costs[link])
+  spec later_times = times_from(later, network, costs, entries, times)
+  claim every link in 0..times.size {
+    0 <= later_times[link] <= later + onward_cost(network, costs, link)
+  } by {
+    adding_keeps_order(now, later, onward_cost(network, costs, link))
   }
+}
+
+proof fn stays_prompt(
+  network: Network,
+  costs: [F64],
+  entries: [Entry],
+  arrivals: [Arrival?],
+  times: [F64],
+  later_times: [F64],
+  link: Int,
+) {
+  require later_times.size == times.size, entries.size == times.size
+  require every other in 0..entries.size {
+    if is_reached(entries, other) { identical(later_times[other], times[other]) }
+  }
+
+  require is_reached(entries, link), is_followed(network, entries, arrivals, link)
+  require is_prompt(network, costs, arrivals, times, link)
+  claim is_prompt(network, costs, arrivals, later_times, link)
 }
 
 spec fn is_finished(tree: Tree, costs: [F64], times: [F64]) -> Bool {
@@ -145,7 +183,7 @@ proof fn keeps_up_with(
     adding_keeps_order(
       times[route[step - 1]],
       route_cost(tree.network, costs, route[..step]),
-      costs[route[step]],
+      onward_cost(tree.network, costs, route[step]),
     )
   }
 }
