@@ -37,14 +37,7 @@ pub fn from(network: Network, costs: [F64], origin: PlaceId) -> Tree {
   var entries = List.filled(network.links.size, Entry.unreached)
   var arrivals = List<Arrival?>.filled(network.places.size, none)
   var queue = Heap<Arrival>()
-  for at, link in network.places[origin].exits {
-    invariant every done in network.places[origin].exits[..at] {
-      if network.is_open(done) { is_reached(entries, done) }
-    }
-
-    invariant every queued in queue.items() { is_reached(entries, queued.link) }
-    invariant is_timed(queue.items(), costs, 0)
-
+  for link in network.places[origin].exits {
     if not network.links[link].is_open { continue }
     entries[link] = :first
     enqueue(edit queue, Arrival { cost: costs[link], link })

@@ -160,8 +160,10 @@ fn Town.apply_all(edit self, text: Str, is_proposal: Bool) {
 
   lines = lines_of(text)
   for index, line in lines {
-    // The town so far is just what the earlier lines describe.
+    // Just the earlier lines have been applied.
     invariant identical(@lines, old @lines + meaning.statements(lines[..index]))
+
+    // The town so far is what they describe.
     invariant @is_as_described()
 
     {
