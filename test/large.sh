@@ -51,8 +51,8 @@ awk 'FNR == NR {
     exit bad
   }' town out || fail "the routes are wrong"
 
-# Works out each road's time from its printed flow, and searches for a faster route than those that
-# are printed. Flows are rounded to a tenth, so each road has a least and a most time.
+# Works out each road's and junction's time from its printed flow, and searches for a faster route
+# than those that are printed. Flows are rounded to a tenth, so each has a least and a most time.
 check_fastest() {
   stage=$1
   shift
@@ -70,6 +70,7 @@ check_fastest() {
         link = exits[place, i]
         if (link in best && best[link] <= time + most[link]) continue
         if (road[link] in closed || (by_road, road[link], place) in banned) continue
+        if (no_u_turns && by_road == road[link]) continue
         best[link] = time + most[link]
         if (!is_queued[link]) { is_queued[link] = 1; queue[++tail] = link }
       }
@@ -80,31 +81,65 @@ check_fastest() {
       for (head = 1; head <= tail; head++) {
         link = queue[head]; is_queued[link] = 0
         if (!(end[link] in fastest) || best[link] < fastest[end[link]]) fastest[end[link]] = best[link]
-        leave(end[link], road[link], best[link])
+        if (!(end[link] in no_through)) leave(end[link], road[link], best[link] + most[end[link]])
       }
     }
     FILENAME != "out" {
       if ($1 == "road") { add_link($3, $5); add_link($5, $3) }
-      if ($1 == "ban") banned[$2, $4, $6] = 1
+      if ($1 == "junction") { minutes[$2] = $4; capacity[$2] = $6 }
+      if ($1 == "ban" && $3 == "onto") banned[$2, $4, $6] = 1
+      if ($1 == "ban" && $2 == "through") no_through[$4] = 1
+      if ($0 == "ban u-turns") no_u_turns = 1
       if ($1 == "close") closed[$2] = 1
       next
     }
-    /^(Roads|Routes|$)/ { section = $1 == "Routes" ? $2 : $1; next }
+    /^(Roads|Junctions|Routes|$)/ { section = $1 == "Routes" ? $2 : $1; next }
     section == "Roads" && ($1, $2) in id {
       link = id[$1, $2]; flow = stage == "before" ? $4 : $5; gsub(",", "", flow)
       least[link] = time_at(link, flow - 0.05); most[link] = time_at(link, flow + 0.05)
     }
+    section == "Junctions" && $1 in minutes {
+      flow = stage == "before" ? $2 : $3; gsub(",", "", flow); printed[$1] = flow
+      least[$1] = time_at($1, flow - 0.05); most[$1] = time_at($1, flow + 0.05)
+    }
     section == stage && $1 != "From" {
       if ($1 != searched) search(searched = $1)
-      place = $1; time = 0; checked++
-      for (i = 5; i <= NF; i += 2) { link = id[$i, place]; place = end[link]; time += least[link] }
+      place = $1; time = 0; checked++; trips = $3; gsub(",", "", trips)
+      for (i = 5; i <= NF; i += 2) {
+        link = id[$i, place]; place = end[link]; time += least[link]
+        if (i == NF) break
+        time += least[place]; passes[place] += trips; roundings[place]++
+        if (place in no_through || (no_u_turns && $i == $(i + 2))) { print "illegal: " $0; bad = 1 }
+      }
 
       # Minutes are rounded to a hundredth, and the solver has a tolerance of 1e-9.
       if (place != $2 || $4 + 0.005001 < time) { print "mistimed: " $0; bad = 1 }
       if ($4 - 0.005001 > fastest[$2]) { print fastest[$2] " minutes would do: " $0; bad = 1 }
     }
-    END { exit bad || checked < 9900 }' "$@" out || fail "the routes $stage aren't the fastest"
+    END {
+      for (place in printed) {
+        if ((printed[place] - passes[place]) ^ 2 <= (0.050001 * (1 + roundings[place])) ^ 2) continue
+        print place " has " passes[place] " passes, not " printed[place]; bad = 1
+      }
+      exit bad || checked < 9900
+    }' "$@" out || fail "the routes $stage aren't the fastest"
 }
 
 check_fastest before town
 check_fastest after town proposal
+
+# Signals along the main roads, some neighborhoods closed to through traffic, and no U-turns.
+awk 'BEGIN {
+    for (y = 0; y < 30; y++) for (x = 0; x < 30; x++) {
+      if (x % 5 == 0 || y % 5 == 0) printf "junction J%d_%d minutes 0.3 capacity 3000\n", x, y
+      if (x % 9 == 4 && y % 9 == 4) printf "ban through at J%d_%d\n", x, y
+    }
+    print "ban u-turns"
+  }' > signals
+
+# With a third of the trips, it settles much sooner.
+awk '$1 == "trips" { $5 = int(($5 + 2) / 3) } { print }' town > quieter
+"$PROGRAM" quieter signals --routes > out
+grep -q '^Verdict: WORSE$' out || fail "the signals and bans should cost time"
+if grep -q '^Warning' out; then fail "the traffic should settle with signals"; fi
+check_fastest after quieter signals
