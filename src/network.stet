@@ -140,6 +140,10 @@ pub fn Network.has_same_links(self, other: Network) -> Bool {
   for id, link in @links {
     twin = other.links[id]
     if (Link { ..link, banned_next: twin.banned_next }) != twin { return false }
+
+    // Trying every turn is slow where many roads meet.
+    has_through_ban = @through_bans.may_cover(link.to) or other.through_bans.may_cover(link.to)
+    if link.banned_next == twin.banned_next and not has_through_ban { continue }
     if @places[link.to].exits.any(next => @bans(id, next) != other.bans(id, next)) { return false }
   }
 

@@ -20,3 +20,7 @@ pub fn ThroughBans.cover(self, link: LinkId, next: LinkId, at: PlaceId) -> Bool 
     @places.has(at)
   }
 }
+
+pub fn ThroughBans.may_cover(self, at: PlaceId) -> Bool {
+  @places.has(at) or @places_for_added.has(at)
+}
