@@ -1,7 +1,13 @@
 # Notes
 
 ## Open questions about the spec
-None.
+- The ticket for `--worse` lists the journeys that "get slower", and the spec says that a change
+  smaller than the solver's error is inconclusive. So a rise that the error could explain isn't listed
+  or counted, even if it shows in the table of journeys (rule 10). Should the section say how many
+  journeys it left out for that? It doesn't, since the ticket gives its exact lines.
+- Is it right to hold each journey to its own error, and not to the total's? A listed Extra can then
+  be smaller than the verdict's ±. With the total's, a town of 9,900 journeys listed none, though some
+  took 0.8 minutes longer.
 
 ## Rules that must always hold
 1. No route, selfish or ideal, uses a closed road, makes a banned turn or U-turn, or passes a place
@@ -17,6 +23,10 @@ None.
 7. A road that's judged alone gets no help from a closed road or a banned turn.
 8. A report warns whenever any solution behind it hasn't settled, whatever the options.
 9. Every pass counts exactly once in its junction's flow, and once in its trip's time.
+10. `--worse` counts a journey only if it loses its only route, or its trips lose more time than the
+    solver's error for that journey, before and after together.
+11. `--worse` adds one section, and changes nothing else in the report.
+12. The counts after `In all` are the same for every N.
 
 ## Other rules
 The owner has settled these:
@@ -45,3 +55,6 @@ The rest:
 - Where several ways of dividing the trips are equally quick, the report shows one of them.
 - A `value ± error` has two decimal places, or as many more as it takes to show that the value
   exceeds its error, if it does. The error is rounded up, and covers the rounding of the value.
+- A journey that's surely slower is listed by `--worse` even if rounding hides that, so that Before
+  and After look the same, or Extra is 0.00.
+- `--worse` with no proposal is refused before any file is read.
