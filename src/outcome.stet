@@ -12,6 +12,7 @@ pub data Outcome {
   times: Traffic,  // Its costs are plain minutes, whatever the routing was.
   journey_minutes: List<F64>,  // for each journey, the total over its trips
   total: Estimate,  // With selfish routing, its error also holds for any of the journeys.
+  trip_error: F64,  // how far any journey's average minutes may be from the exact answer
 }
 
 pub fn of(network: Network, demands: [Demand], routing: Routing, limits: Limits) -> Outcome {
@@ -31,14 +32,25 @@ pub fn of(network: Network, demands: [Demand], routing: Routing, limits: Limits)
 
   value = math.exact_sum(journey_minutes)
   gap = solution.gap.total + value * rounding_share(network, routing) + most_underflow(network)
-  error = match routing {
-    :selfish =>
-      selfish_error(network, solution.flows, gap, demands.sum(demand => F64(demand.trips)))
-    // The total is what coordinated routing minimizes, and it's convex, so the gap bounds it.
-    :coordinated => gap
+  all_trips = demands.sum(demand => F64(demand.trips))
+  (error, trip_error) = match routing {
+    :selfish => (
+      selfish_error(network, solution.flows, gap, all_trips),
+      selfish_error(network, solution.flows, gap, all_trips, counted_trips: 1),
+    )
+    // The total is what coordinated routing minimizes, and it's convex, so the gap bounds it. That
+    // says nothing of how it's shared among the journeys.
+    :coordinated => (gap, F64.infinity())
   }
 
-  Outcome { solution, times, journey_minutes, total: Estimate { value, error } }
+  Outcome { solution, times, journey_minutes, total: Estimate { value, error }, trip_error }
+}
+
+// Returns the total over one journey's trips, with selfish routing. Both bounds hold, and in a
+// large town the total's is far wider than most journeys need.
+pub fn Outcome.journey_total(self, at: Size) -> Estimate {
+  trips = F64(@solution.journeys[at].demand.trips)
+  Estimate { value: @journey_minutes[at], error: min(trips * @trip_error, @total.error) }
 }
 
 // Near zero, rounding can lose 5e-324 minutes, however small the number is. The largest load, flow
@@ -75,13 +87,22 @@ fn rounding_share(network: Network, routing: Routing) -> F64 {
 //    gap + sum(x * |dt|). That holds for any subset of the journeys too.
 // 3. If a site's slope is at most s between the two flows, then dt^2 / s <= dx * dt. So by Cauchy
 //    and Schwarz, sum(x * |dt|) <= sqrt(gap * sum(x^2 * s)).
-fn selfish_error(network: Network, flows: [F64], gap: F64, all_trips: F64) -> F64 {
+// 4. If only some trips' time is counted, x in steps 2 and 3 need be no more than the flow that
+//    they can put on the site. So the bound for n trips is at most n times the bound for one.
+fn selfish_error(
+  network: Network,
+  flows: [F64],
+  gap: F64,
+  all_trips: F64,
+  counted_trips: F64 = F64.max_value(),
+) -> F64 {
   uses = most_uses(network)
   var sensitivity = 0.0
   for site, curve in network.site_curves() {
     if curve.delay_at_capacity() == 0 { continue }
     most_flow = min(flows[site] + most_extra_flow(curve, gap), F64(uses[site]) * all_trips)
-    sensitivity += flows[site] * flows[site] * curve.slope_at(most_flow)
+    counted_flow = min(flows[site], F64(uses[site]) * counted_trips)
+    sensitivity += counted_flow * counted_flow * curve.slope_at(most_flow)
   }
 
   gap + gap.sqrt() * sensitivity.sqrt()

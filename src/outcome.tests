@@ -37,6 +37,13 @@ test "the error covers a total that's much further off than the gap" {
   expect early.total.value.is_near(exact, early.total.error)
 }
 
+test "a journey of few trips has a small part of the error, and none has more than all of it" {
+  described = town.parse(braess + "trips Home -> North 2")
+  found = of(described.network, described.demands(), :selfish, Limits {})
+  expect found.journey_total(0).error == found.total.error
+  expect found.journey_total(1).error < found.total.error / 500
+}
+
 test "the error covers the worst case, in which those who switch only slow the others down" {
   // 1,000 trips have to take a road, and the rest are on a bypass that's as slow as the road will
   // be once they've all left the bypass for it.
@@ -51,6 +58,9 @@ test "the error covers the worst case, in which those who switch only slow the o
   gap = switching * (settled_time - 0.001)
   error = selfish_error(network, [1000, switching, 0], gap, 1000 + switching)
   expect total.is_near((1000 + switching) * settled_time, error)
+
+  trip_error = selfish_error(network, [1000, switching, 0], gap, 1000 + switching, counted_trips: 1)
+  expect settled_time.is_near(0.001, trip_error)
 }
 
 // The only way from A to B passes X this many times. The roads take no time.
@@ -80,6 +90,9 @@ test "it covers that case at a junction that has more passes than the town has t
   flows = List.filled(6, 1000.0) + [switching, 0, 3000]
   error = selfish_error(network, flows, gap, 1000 + switching)
   expect total.is_near((1000 + switching) * settled_time, error)
+
+  trip_error = selfish_error(network, flows, gap, 1000 + switching, counted_trips: 1)
+  expect settled_time.is_near(0.003, trip_error)
 }
 
 test "an early answer agrees with the settled one, to within their errors" (
@@ -99,6 +112,7 @@ test "an early answer agrees with the settled one, to within their errors" (
     if routing == :coordinated { continue }
     for at, minutes in early.journey_minutes {
       expect minutes.is_near(settled.journey_minutes[at], error)
+      expect early.journey_total(at).minus(settled.journey_total(at)).sign() == :inconclusive
     }
   }
 }
@@ -131,6 +145,7 @@ fn expect_planted_answer(seed: Int, scale: samples.Scale, routing: Routing) {
     if routing == :coordinated { continue }
     for at, minutes in found.journey_minutes {
       expect minutes.is_near(exact.journey_minutes[at], found.total.error)
+      expect minutes.is_near(exact.journey_minutes[at], found.journey_total(at).error)
     }
   }
 }
