@@ -3,7 +3,7 @@ import cli
 import io
 import system
 import ./network { Network }
-import ./report { Detail }
+import ./report { Detail, RowLimit }
 import ./solver { Limits }
 import ./study
 import ./town { Town }
@@ -17,13 +17,14 @@ data Options {
   summary: Bool,                // leave out the tables of roads, junctions and journeys
   tolerance: Tolerance = 1e-9,  // stop when nobody can save more than this share of their time
   max_rounds: Rounds = 500,     // stop after this many rounds, settled or not
-}
+  worse: RowLimit?,             // list up to this many journeys that the proposal makes worse
+} where worse is none or proposal is not none, "--worse needs a proposal"
 
 type Tolerance = F64 where 0 <= it < 1, "must be at least 0 and less than 1"
 type Rounds = Int where it >= 0, "can't be negative"
 
 Options is cli.Cli {
-  town as "TOWN", proposal as "PROPOSAL", tolerance as "--tolerance SHARE"
+  town as "TOWN", proposal as "PROPOSAL", tolerance as "--tolerance SHARE", worse as "--worse N"
 }
 
 data Failure { exit_code: u8, message: Text }
@@ -86,7 +87,12 @@ fn run(options: Options) {
   today = read_town(options.town)
   proposed = if options.proposal is some(file) { read_proposal(today, file) } else { none }
   limits = Limits { tolerance: options.tolerance, max_rounds: options.max_rounds }
-  detail = Detail { has_tables: not options.summary, has_routes: options.routes }
+  detail = Detail {
+    has_tables: not options.summary,
+    has_routes: options.routes,
+    worse_rows: options.worse,
+  }
+
   output = report.write(study.run(today.network, proposed, today.demands(), limits), detail)
   io.with_stdout(add => add(output)) catch e {
     fail Failure { exit_code: lost_output, message: "the output is incomplete: {e.text()}" }

@@ -7,12 +7,16 @@ import ./estimate { Estimate }
 import ./loose_end
 import ./network { LinkId, Network, PlaceId, SiteId }
 import ./outcome { Outcome }
+import ./setback { Setback }
 import ./study { Addition, Scenario, Study }
 
 pub data Detail {
   has_tables: Bool = true,  // every road, junction and journey
   has_routes: Bool = false,
+  worse_rows: RowLimit? = none,  // for the journeys made worse, if they're wanted
 }
+
+pub type RowLimit = Int where it >= 1, "must be at least 1"
 
 pub fn write(results: Study, detail: Detail) -> Text {
   // No choice of detail leaves out the warning that a solution hasn't settled.
@@ -39,6 +43,10 @@ pub fn write(results: Study, detail: Detail) -> Text {
 
   if not results.additions_alone.is_empty() {
     sections.push(additions(results.additions_alone, :today))
+  }
+
+  if detail.worse_rows is some(limit) and scenarios is [today, proposed] {
+    sections.push(worse_journeys(today, proposed, limit))
   }
 
   if results.effect is some(overall) { sections.push("Verdict: {judgment(overall, :today)}") }
@@ -155,6 +163,29 @@ fn journey_cell(outcome: Outcome, at: Size) -> Text {
   journey = outcome.solution.journeys[at]
   if journey.is_stranded() { return "no route" }
   number(outcome.journey_minutes[at] / F64(journey.demand.trips), 2)
+}
+
+fn worse_journeys(today: Scenario, proposed: Scenario, limit: RowLimit) -> Text {
+  setbacks = setback.find_all(today.selfish, proposed.selfish)
+  if setbacks.is_empty() { return "No journey was found to be worse.\n" }
+  var rows: List<List<Text>> = [["From", "To", "Trips", "Before", "After", "Extra"]]
+  for listed in setbacks.first_items(limit) {
+    demand = today.demands[listed.journey]
+    rows.push(
+      place_names(today.network, demand.from, demand.to) + [
+        listed.trips.with_commas(),
+        journey_cell(today.selfish, listed.journey),
+        journey_cell(proposed.selfish, listed.journey),
+        if listed.loss is :minutes(extra) { number(extra, setback.shown_places) } else { "-" },
+      ]
+    )
+  }
+
+  section("Journeys made worse (times in minutes)", rows, name_columns: 2) + in_all(setbacks)
+}
+
+fn in_all(setbacks: [Setback]) -> Text {
+  "In all: {setbacks.size.with_noun("journey")}, {trips(setbacks.sum(counted => counted.trips))}.\n"
 }
 
 fn routes(scenario: Scenario, stage: Str) -> Text {
