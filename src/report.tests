@@ -8,10 +8,10 @@ import ./town { Demand }
 
 const place_count = 4
 
-fn report_on(text: Str, proposal: Str) -> Text {
+fn report_on(text: Str, proposal: Str, detail: Detail = Detail { has_routes: true }) -> Text {
   today = town.parse(text)
   results = study.run(today.network, today.network_with(proposal), today.demands(), Limits {})
-  write(results, Detail { has_routes: true })
+  write(results, detail)
 }
 
 test "a report has the model's routes, stranded trips and verdicts" (seed: u32) {
@@ -49,6 +49,52 @@ test "a report has the model's routes, stranded trips and verdicts" (seed: u32) 
     plain_warnings(today, proposed, trip_lines) + plain_verdicts(today, proposed, trip_lines)
   expect report.lines().filter(line => line.has(':') and not line.starts_with(" ")).join("\n")
     == findings.join("\n")
+}
+
+test "the journeys made worse are the model's, for every limit" (seed: u32) {
+  var rng = random.new(seed), today = Network.new(), rules = List<Rule>(), text = ""
+  for place in 0..place_count { _ = today.add_place("P{place}") }
+  for from in 0..place_count {
+    text.add(random_lines(edit rng, edit today, edit rules))
+    for to in 0..place_count { text.add("trips P{from} -> P{to} {rng.below(4)}\n") }  // Many tie.
+  }
+
+  var proposed = copy today
+  proposal = random_lines(edit rng, edit proposed, edit rules)
+  rows = plain_worse_rows(rows_under(report_on(text, proposal), "Journeys (")[2..], today, proposed)
+  count = rows.sum(row => row[2].to_int() else panic("it isn't a number"))
+  for limit in 1..=rows.size + 1 {
+    report = report_on(text, proposal, Detail { worse_rows: limit })
+    listed = rows_under(report, "Journeys made worse").map(row => row.join(" "))
+    expect report.contains("\n\nNo journey was found to be worse.\n\n") == rows.is_empty()
+    expect listed.is_empty() == rows.is_empty()
+    if rows.is_empty() { continue }
+    expect listed[1..]
+      == rows.first_items(limit).map(row => row.join(" "))
+        + ["In all: {rows.size.with_noun("journey")} {count.with_noun("trip")}."]
+  }
+}
+
+test "they add one section before the verdict, and change nothing else" (
+  seed: u32,
+  detail: Detail,
+) {
+  var rng = random.new(seed)
+  today = samples.random_network(edit rng)
+  var proposed = copy today
+  for id, link in today.links {
+    if rng.chance(0.2) { proposed.set_open(id, not link.is_open) }
+  }
+
+  demands = samples.random_demands(edit rng, today)
+  results = study.run(today, proposed, demands, Limits { max_rounds: rng.below(4) })
+  var parts = write(results, detail).split_text("\n\n").list()
+  if detail.worse_rows is not none {
+    added = parts.remove(parts.size - 2)
+    expect added.starts_with("Journeys made worse") or added == "No journey was found to be worse."
+  }
+
+  expect parts.join("\n\n") == write(results, Detail { ..detail, worse_rows: none })
 }
 
 // Few fastest routes need a U-turn, so this looks at every turn.
@@ -121,7 +167,7 @@ test "every figure in a report is a number, however extreme the roads" (
   proposed.set_curve(link, after)
   for trips in [1, Int.max_value()] {
     results = study.run(today, proposed, [Demand { from, to, trips }], Limits {})
-    report = write(results, Detail { has_routes: true })
+    report = write(results, Detail { has_routes: true, worse_rows: 1 })
     expect not report.contains("Infinity") and not report.contains("NaN")
   }
 }
@@ -137,7 +183,7 @@ test "so is every figure for a junction that the most trips pass twice" (curve: 
   var proposed = copy today.network
   proposed.junctions[1] = curve
   results = study.run(today.network, proposed, today.demands(), Limits {})
-  report = write(results, Detail { has_routes: true })
+  report = write(results, Detail { has_routes: true, worse_rows: 1 })
   expect not report.contains("Infinity") and not report.contains("NaN")
 }
 
@@ -336,6 +382,33 @@ fn stranded_rows(today: Network, proposed: Network, trip_lines: [Demand]) -> Lis
   }
 
   rows
+}
+
+// `table_rows` are those of the table of journeys. Each goes in ahead of the first that loses less.
+fn plain_worse_rows(
+  table_rows: [List<Text>],
+  today: Network,
+  proposed: Network,
+) -> List<List<Text>> {
+  var cut_off = List<(Int, List<Text>)>(), slower = List<(Int, List<Text>)>()
+  for row in table_rows {
+    [from, to, count] =
+      row[..3].filter_map(word => word.trim_prefix("P").to_int()) else panic("it isn't a journey")
+    before = least_minutes(today, from, to) else continue
+    match least_minutes(proposed, from, to) {
+      none => {
+        at = cut_off.count(other => other.0 >= count)
+        cut_off.insert(at, (count, row[..3] + ["{before}.00", "no route", "-"]))
+      }
+      some(after) => if after > before {
+        extra = count * (after - before)
+        at = slower.count(other => other.0 >= extra)
+        slower.insert(at, (extra, row[..3] + ["{before}.00", "{after}.00", "{extra}.00"]))
+      }
+    }
+  }
+
+  (cut_off + slower).map(entry => entry.1)
 }
 
 fn plain_warnings(today: Network, proposed: Network, trip_lines: [Demand]) -> List<Text> {

@@ -22,12 +22,28 @@ awk 'function road(name, x, y, to_x, to_y, is_main) {
   }' > town
 echo 'road Tunnel J5_5 <-> J25_25 minutes 8 capacity 3000' > proposal
 
-"$PROGRAM" town proposal --routes > out
+"$PROGRAM" town proposal --routes --worse 9900 > out
 
 fail() { echo "$1"; tail -n 20 out; exit 1; }
 grep -q '^Verdict: BETTER$' out || fail "the tunnel should help"
 grep -q '^Island  *J1_1  *1,234  *1,234$' out || fail "the island's trips should be listed"
 if grep -q '^Warning' out; then fail "the traffic should settle"; fi
+
+# Compares the journeys made worse with the table of journeys. Each loses less than the total's error,
+# but the error in one journey's time is only a few hundredths of a minute.
+awk '/^(Journeys|$)/ { section = $2; next }
+  $1 !~ /^J/ { next }
+  section == "(average" { position[$1, $2] = NR; cells[$1, $2] = $3 " " $4 " " $5; plain += $5 - $4 > 0.035 }
+  section == "made" {
+    if (cells[$1, $2] != $3 " " $4 " " $5 || $5 < $4) { print "not as in the table: " $0; bad = 1 }
+    if (($6 - $3 * ($5 - $4)) ^ 2 > (0.01 * $3 + 0.005) ^ 2) { print "wrong extra: " $0; bad = 1 }
+    if (rows++ && ($6 > extra || ($6 == extra && position[$1, $2] <= last))) { print "out of order: " $0; bad = 1 }
+    extra = $6; last = position[$1, $2]; found += $5 - $4 > 0.035
+  }
+  END {
+    if (found != plain || plain == 0) { print found " of " plain " plainly slower journeys are listed"; bad = 1 }
+    exit bad
+  }' out || fail "the journeys made worse are wrong"
 
 # Reads the printed routes, and checks them against the town's own lines.
 awk 'FNR == NR {

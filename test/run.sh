@@ -50,6 +50,8 @@ road Two A -> B minutes 0 capacity 1 delay 1000000 power 10
 trips A -> B 9223372036854775807
 END
 echo 'close Two' > proposal
+expect_exit 0 "$PROGRAM" town proposal --routes --worse 9223372036854775807
+expect_text out 'In all: 1 journey, 9,223,372,036,854,775,807 trips.'
 expect_exit 0 "$PROGRAM" town proposal --routes
 expect_text out '9,223,372,036,854,775,807'
 expect_text out 'Verdict: WORSE'
