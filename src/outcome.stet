@@ -32,12 +32,9 @@ pub fn of(network: Network, demands: [Demand], routing: Routing, limits: Limits)
 
   value = math.exact_sum(journey_minutes)
   gap = solution.gap.total + value * rounding_share(network, routing) + most_underflow(network)
-  all_trips = demands.sum(demand => F64(demand.trips))
   (error, trip_error) = match routing {
-    :selfish => (
-      selfish_error(network, solution.flows, gap, all_trips),
-      selfish_error(network, solution.flows, gap, all_trips, counted_trips: 1),
-    )
+    :selfish =>
+      selfish_errors(network, solution.flows, gap, demands.sum(demand => F64(demand.trips)))
     // The total is what coordinated routing minimizes, and it's convex, so the gap bounds it. That
     // says nothing of how it's shared among the journeys.
     :coordinated => (gap, F64.infinity())
@@ -78,7 +75,7 @@ fn rounding_share(network: Network, routing: Routing) -> F64 {
   2 * F64(network.links.size + 100) * F64.epsilon() * cost_per_minute
 }
 
-// Returns a bound on how far the total time is from that of the exact equilibrium.
+// Returns bounds on how far the total time, and any one trip's, are from the exact equilibrium's.
 //
 // The gap alone is no such bound: drivers who save a little by switching can cost the others a lot.
 // Let each site have flow x, and let dx and dt be how its flow and time differ at the equilibrium.
@@ -87,25 +84,22 @@ fn rounding_share(network: Network, routing: Routing) -> F64 {
 //    gap + sum(x * |dt|). That holds for any subset of the journeys too.
 // 3. If a site's slope is at most s between the two flows, then dt^2 / s <= dx * dt. So by Cauchy
 //    and Schwarz, sum(x * |dt|) <= sqrt(gap * sum(x^2 * s)).
-// 4. If only some trips' time is counted, x in steps 2 and 3 need be no more than the flow that
-//    they can put on the site. So the bound for n trips is at most n times the bound for one.
-fn selfish_error(
-  network: Network,
-  flows: [F64],
-  gap: F64,
-  all_trips: F64,
-  counted_trips: F64 = F64.max_value(),
-) -> F64 {
+// 4. A journey of n trips puts at most n * min(x, uses) on a site, where `uses` is how often a
+//    route can use it. That can stand for x in steps 2 and 3, and dividing by n gives a bound for a
+//    trip.
+fn selfish_errors(network: Network, flows: [F64], gap: F64, all_trips: F64) -> (F64, F64) {
   uses = most_uses(network)
-  var sensitivity = 0.0
+  var sensitivity = 0.0, trip_sensitivity = 0.0
   for site, curve in network.site_curves() {
     if curve.delay_at_capacity() == 0 { continue }
     most_flow = min(flows[site] + most_extra_flow(curve, gap), F64(uses[site]) * all_trips)
-    counted_flow = min(flows[site], F64(uses[site]) * counted_trips)
-    sensitivity += counted_flow * counted_flow * curve.slope_at(most_flow)
+    trip_flow = min(flows[site], F64(uses[site]))
+    slope = curve.slope_at(most_flow)
+    sensitivity += flows[site] * flows[site] * slope
+    trip_sensitivity += trip_flow * trip_flow * slope
   }
 
-  gap + gap.sqrt() * sensitivity.sqrt()
+  (gap + gap.sqrt() * sensitivity.sqrt(), gap + gap.sqrt() * trip_sensitivity.sqrt())
 }
 
 // An extra flow of dx adds at least `delay_at(dx)` to the time, and dx * dt can't exceed the gap.

@@ -56,10 +56,8 @@ test "the error covers the worst case, in which those who switch only slow the o
     """).network
   total = 1000 * 0.001 + switching * settled_time
   gap = switching * (settled_time - 0.001)
-  error = selfish_error(network, [1000, switching, 0], gap, 1000 + switching)
+  (error, trip_error) = selfish_errors(network, [1000, switching, 0], gap, 1000 + switching)
   expect total.is_near((1000 + switching) * settled_time, error)
-
-  trip_error = selfish_error(network, [1000, switching, 0], gap, 1000 + switching, counted_trips: 1)
   expect settled_time.is_near(0.001, trip_error)
 }
 
@@ -88,10 +86,8 @@ test "it covers that case at a junction that has more passes than the town has t
   total = 1000 * 0.003 + switching * settled_time
   gap = switching * (settled_time - 0.003)
   flows = List.filled(6, 1000.0) + [switching, 0, 3000]
-  error = selfish_error(network, flows, gap, 1000 + switching)
+  (error, trip_error) = selfish_errors(network, flows, gap, 1000 + switching)
   expect total.is_near((1000 + switching) * settled_time, error)
-
-  trip_error = selfish_error(network, flows, gap, 1000 + switching, counted_trips: 1)
   expect settled_time.is_near(0.003, trip_error)
 }
 
