@@ -22,15 +22,42 @@ pub fn write(results: Study, detail: Detail) -> Text {
   // No choice of detail leaves out the warning that a solution hasn't settled.
   claim if warning(results) is some(text) { result.contains(text) }
 
+  joined(sections_of(results, detail))
+}
+
+// Asking for the journeys made worse adds one section before the last, and changes no other.
+pub proof fn worse_only_adds_a_section(results: Study, detail: Detail, limit: RowLimit) {
+  require results.scenarios.size == 2 and results.effect is not none
+  claim if sections_of(results, Detail { ..detail, worse_rows: none }) returns rest {
+    if sections_of(results, Detail { ..detail, worse_rows: limit }) returns whole {
+      added = worse_journeys(results.scenarios[0], results.scenarios[1], limit)
+      whole == rest[..rest.size - 1] + [added, rest[rest.size - 1]]
+    }
+  }
+}
+
+fn sections_of(results: Study, detail: Detail) -> List<Text> {
+  var sections = findings(results, detail.has_tables, detail.has_routes)
+  if detail.worse_rows is some(limit) and results.scenarios is [today, proposed] {
+    sections.push(worse_journeys(today, proposed, limit))
+  }
+
+  if results.effect is some(overall) { sections.push("Verdict: {judgment(overall, :today)}") }
+  sections
+}
+
+fn findings(results: Study, has_tables: Bool, has_routes: Bool) -> List<Text> {
+  claim if warning(results) is some(text) { result.has(text) }
+
   scenarios = results.scenarios
   var sections = List<Text>()
-  if detail.has_tables {
+  if has_tables {
     sections.push(roads(scenarios))
     if junctions(scenarios) is some(text) { sections.push(text) }
     sections.push(journeys(scenarios))
   }
 
-  if detail.has_routes {
+  if has_routes {
     for at, scenario in scenarios { sections.push(routes(scenario, when(scenarios, at))) }
   }
 
@@ -45,12 +72,7 @@ pub fn write(results: Study, detail: Detail) -> Text {
     sections.push(additions(results.additions_alone, :today))
   }
 
-  if detail.worse_rows is some(limit) and scenarios is [today, proposed] {
-    sections.push(worse_journeys(today, proposed, limit))
-  }
-
-  if results.effect is some(overall) { sections.push("Verdict: {judgment(overall, :today)}") }
-  joined(sections)
+  sections
 }
 
 fn joined(sections: [Text]) -> Text {
@@ -166,6 +188,10 @@ fn journey_cell(outcome: Outcome, at: Size) -> Text {
 }
 
 fn worse_journeys(today: Scenario, proposed: Scenario, limit: RowLimit) -> Text {
+  // The last line counts all of them, whatever the limit.
+  spec found = setback.find_all(today.selfish, proposed.selfish)
+  claim if not found.is_empty() { result.ends_with(in_all(found)) }
+
   setbacks = setback.find_all(today.selfish, proposed.selfish)
   if setbacks.is_empty() { return "No journey was found to be worse.\n" }
   var rows: List<List<Text>> = [["From", "To", "Trips", "Before", "After", "Extra"]]

@@ -17,15 +17,61 @@ pub const shown_places = 2
 // Both outcomes have to be of selfish routing, for the same demands.
 pub fn find_all(before: Outcome, after: Outcome) -> List<Setback> {
   require before.solution.journeys.size == after.solution.journeys.size
+  require before.journey_minutes.size == after.journey_minutes.size
+  require before.journey_minutes.size == before.solution.journeys.size
+
+  // Just the journeys that are worse are listed, with their trips and what they lose.
+  claim every setback in result { setback.is_between(before, after) }
+  claim every at in 0..before.solution.journeys.size {
+    if is_cut_off(before, after, at) or is_slower(before, after, at) {
+      any setback in result { setback.journey == at }
+    }
+  }
+
+  // None is listed twice, and those that lose their route come first, most trips first.
+  claim every at, later in result {
+    every earlier in result[..at] {
+      earlier.journey != later.journey
+        and if later.loss is :route { earlier.loss is :route and earlier.trips >= later.trips }
+    }
+  }
 
   var found = List<Setback>()
   for at, journey in before.solution.journeys {
+    invariant every place, later in found {
+      later.journey < at and every earlier in found[..place] { earlier.journey < later.journey }
+    }
+
     if loss_of(before, after, at) is some(loss) {
       found.push(Setback { journey: at, trips: journey.demand.trips, loss })
     }
   }
 
   found.sorted_by(setback => setback.rank())
+}
+
+spec fn Setback.is_between(self, before: Outcome, after: Outcome) -> Bool {
+  @trips == before.solution.journeys[@journey].demand.trips and match @loss {
+    :route => is_cut_off(before, after, @journey)
+    :minutes(extra) => is_slower(before, after, @journey)
+      and identical(extra, after.journey_minutes[@journey] - before.journey_minutes[@journey])
+  }
+}
+
+spec fn has_route(outcome: Outcome, at: Size) -> Bool {
+  not outcome.solution.journeys[at].routes.is_empty()
+}
+
+spec fn is_cut_off(before: Outcome, after: Outcome, at: Size) -> Bool {
+  has_route(before, at) and not has_route(after, at)
+}
+
+// A rise that's no larger than both errors together may be no rise at all.
+spec fn is_slower(before: Outcome, after: Outcome, at: Size) -> Bool {
+  has_route(before, at)
+    and has_route(after, at)
+    and after.journey_minutes[at] - before.journey_minutes[at]
+      > after.journey_total(at).error + before.journey_total(at).error
 }
 
 fn loss_of(before: Outcome, after: Outcome, at: Size) -> Loss? {
