@@ -454,6 +454,69 @@ test "a road that connects trips has the right words in each section" with scena
   expect_report(town, proposal, "--summary", expected)
 }
 
+test "two harmful bypasses that are each written in two parts are flagged alone" with scenarios {
+  town = """
+    road NorthBridge Home -> North minutes 0 capacity 4 delay 40 power 1
+    road NorthRing North -> Work minutes 45 capacity 4 delay 0
+    road SouthRing Home -> South minutes 45 capacity 4 delay 0
+    road SouthBridge South -> Work minutes 0 capacity 4 delay 40 power 1
+    trips Home -> Work 4
+    road Far X -> Y minutes 30 capacity 10 delay 0
+    trips X -> Y 4
+    """
+  proposal = """
+    road Cut1a North -> M1 minutes 0 capacity 10 delay 0
+    road Cut1b M1 -> South minutes 0 capacity 10 delay 0
+    road Cut2a North -> M2 minutes 0 capacity 10 delay 0
+    road Cut2b M2 -> South minutes 0 capacity 10 delay 0
+    change Far minutes 10
+    """
+  expected = """
+    Every trip has a route.
+
+    Totals (times in minutes)
+                                                 before          after
+    Trips with a route                                8              8
+    Trips with no route                               0              0
+    Total travel time                     380.00 ± 0.01  360.00 ± 0.01
+    With ideal routing                    380.00 ± 0.01  298.75 ± 0.01
+    Lost to selfish routing  inconclusive (0.00 ± 0.01)   61.25 ± 0.01
+
+    Each added road, with the rest of the proposal in place
+    Cut1a: INCONCLUSIVE
+      The change of 0.00 ± 0.01 minutes is within the solver's error: inconclusive.
+    Cut1b: INCONCLUSIVE
+      The change of 0.00 ± 0.01 minutes is within the solver's error: inconclusive.
+    Cut2a: INCONCLUSIVE
+      The change of 0.00 ± 0.01 minutes is within the solver's error: inconclusive.
+    Cut2b: INCONCLUSIVE
+      The change of 0.00 ± 0.01 minutes is within the solver's error: inconclusive.
+    Cut1a + Cut1b: INCONCLUSIVE
+      The change of 0.00 ± 0.01 minutes is within the solver's error: inconclusive.
+    Cut2a + Cut2b: INCONCLUSIVE
+      The change of 0.00 ± 0.01 minutes is within the solver's error: inconclusive.
+
+    Each added road alone, in today's town
+    Cut1a: INCONCLUSIVE
+      The change of 0.00 ± 0.01 minutes is within the solver's error: inconclusive.
+    Cut1b: INCONCLUSIVE
+      The change of 0.00 ± 0.01 minutes is within the solver's error: inconclusive.
+    Cut2a: INCONCLUSIVE
+      The change of 0.00 ± 0.01 minutes is within the solver's error: inconclusive.
+    Cut2b: INCONCLUSIVE
+      The change of 0.00 ± 0.01 minutes is within the solver's error: inconclusive.
+    Cut1a + Cut1b: WORSE
+      Total travel time rises by 60.00 ± 0.01 minutes (15.79%).
+    Cut2a + Cut2b: WORSE
+      Total travel time rises by 60.00 ± 0.01 minutes (15.79%).
+
+    Verdict: BETTER
+      Total travel time falls by 20.00 ± 0.01 minutes (5.26%).
+
+    """
+  expect_report(town, proposal, "--summary", expected)
+}
+
 test "a ban on through traffic covers later roads, and spares trips that start or end there"
     with scenarios {
   town = """
