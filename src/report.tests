@@ -45,10 +45,25 @@ test "a report has the model's routes, stranded trips and verdicts" (seed: u32) 
       and count <= stranded_today
   }
 
-  findings =
-    plain_warnings(today, proposed, trip_lines) + plain_verdicts(today, proposed, trip_lines)
-  expect report.lines().filter(line => line.has(':') and not line.starts_with(" ")).join("\n")
-    == findings.join("\n")
+  expect headlines_of(report)
+    == plain_warnings(today, proposed, trip_lines) + plain_verdicts(today, proposed, trip_lines)
+}
+
+// With few roads today and many proposed, most of these have a group.
+test "groups of added roads have the model's names, order and verdicts" (seed: u32) {
+  var rng = random.new(seed), today = Network.new(), rules = List<Rule>()
+  for place in 0..5 + rng.below(6) { _ = today.add_place("P{place}") }
+  trip_lines = samples.random_demands(edit rng, today, :large)
+  text = random_lines(edit rng, edit today, edit rules)
+    + random_lines(edit rng, edit today, edit rules)
+    + trip_lines.map(line => "trips P{line.from} -> P{line.to} {line.trips}\n").join("")
+  var proposed = copy today, proposal = ""
+  for _ in 0..5 {
+    proposal.add(random_lines(edit rng, edit proposed, edit rules))
+  }
+
+  expect headlines_of(report_on(text, proposal))
+    == plain_warnings(today, proposed, trip_lines) + plain_verdicts(today, proposed, trip_lines)
 }
 
 test "the journeys made worse are the model's, for every limit" (seed: u32) {
@@ -130,15 +145,31 @@ test "each new place that only one road touches gets a warning, and no other doe
 // In Braess's network a trip takes 65 minutes. A shortcut of less than 25 minutes draws drivers,
 // and then it takes 90 less the shortcut's minutes, up to 80. So the answer is known without a
 // solver.
-test "a road that would harm today's town is flagged, whatever else is proposed" (seed: u32) {
+test "a road or a chain that would harm today's town is flagged, whatever else is proposed" (
+  seed: u32,
+) {
   var rng = random.new(seed), text: Text = samples.braess, proposal = "", harmful = List<Text>()
   for number in 0..=rng.below(3) {
-    (name, minutes) = ("Cut{number}", 10 * rng.below(4))
-    road = "road {name} North -> South minutes {minutes} capacity 1 delay 0\n"
-    is_reopened = rng.chance(0.3)
-    if is_reopened { text.add("{road}close {name}\n") }
-    proposal.add(if is_reopened { "open {name}\n" } else { road })
-    if minutes < 25 { harmful.push(name) }
+    minutes = 10 * rng.below(4)
+    stops = ["North"] + List.filled_by(rng.below(4), stop => "M{number}_{stop}") + ["South"]
+    var parts = List.filled_by(stops.size - 1, part => part)
+    rng.shuffle(edit parts)
+    var reopened = List<Text>(), built = List<Text>()
+    for part in parts {
+      name = "Cut{number}_{part}"
+      settings = "minutes {if part == 0 { minutes } else { 0 }} capacity 1 delay 0"
+      road = "road {name} {stops[part]} -> {stops[part + 1]} {settings}\n"
+      if rng.chance(0.3) {
+        text.add("{road}close {name}\n")
+        proposal.add("open {name}\n")
+        reopened.push(name)
+      } else {
+        proposal.add(road)
+        built.push(name)
+      }
+    }
+
+    if minutes < 25 { harmful.push((reopened + built).join(" + ")) }
   }
 
   for cover in [
@@ -298,6 +329,11 @@ fn random_change(edit rng: random.Rng, edit network: Network, edit rules: List<R
   }
 }
 
+// Returns the warnings, and the first line of each verdict.
+fn headlines_of(report: Str) -> List<Text> {
+  report.lines().filter(line => line.has(':') and not line.starts_with(" ")).map(line => "{line}")
+}
+
 // Returns the words of each row in the section that has this title, if there's one.
 fn rows_under(report: Str, title: Str) -> List<List<Text>> {
   found = report.split_text("\n\n").first_where(text => text.starts_with(title)) else return []
@@ -434,25 +470,54 @@ fn plain_warnings(today: Network, proposed: Network, trip_lines: [Demand]) -> Li
 
 // Returns the first line of each verdict, in the report's order.
 fn plain_verdicts(today: Network, proposed: Network, trip_lines: [Demand]) -> List<Text> {
+  roads = Set.of(proposed.links.map(link => link.road))
+    .keys()
+    .filter(road => not opened_links([road], today, proposed).is_empty())
   var with_rest = List<Text>(), alone = List<Text>()
-  for road in Set.of(proposed.links.map(link => link.road)) {
-    var without = copy proposed, opened = List<LinkId>()
-    for id, link in proposed.links {
-      if link.road == road and link.is_open and today.links.get(id)?.is_open != true {
-        without.set_open(id, false)
-        opened.push(id)
-      }
-    }
-
-    if opened.is_empty() { continue }
+  for judged in roads.map(road => List.filled(1, road)) + plain_groups(roads, today, proposed) {
+    (name, opened) = (judged.join(" + "), opened_links(judged, today, proposed))
+    var without = copy proposed
+    for id in opened { without.set_open(id, false) }
     verdict = plain_verdict(without, proposed, trip_lines, "would have no route without it")
-    with_rest.push("{road}: {verdict}")
-    if changes_more_than(opened, today, proposed) {
-      alone.push("{road}: {plain_verdict(today, today_plus(opened, today, proposed), trip_lines)}")
+    with_rest.push("{name}: {verdict}")
+    if judged.size > 1 or changes_more_than(opened, today, proposed) {
+      alone.push("{name}: {plain_verdict(today, today_plus(opened, today, proposed), trip_lines)}")
     }
   }
 
   with_rest + alone + ["Verdict: {plain_verdict(today, proposed, trip_lines)}"]
+}
+
+fn opened_links(roads: [Text], today: Network, proposed: Network) -> List<LinkId> {
+  var opened = List<LinkId>()
+  for id, link in proposed.links {
+    if roads.has(link.road) and link.is_open and today.links.get(id)?.is_open != true {
+      opened.push(id)
+    }
+  }
+
+  opened
+}
+
+// Grows a group from each road, by taking in all that meet it, over and over.
+fn plain_groups(roads: [Text], today: Network, proposed: Network) -> List<List<Text>> {
+  var groups = List<List<Text>>()
+  for road in roads {
+    var group: List<Text> = [road]
+    for _ in roads {
+      for place in 0..proposed.places.size {
+        if today.links.any(link => link.is_open and [link.from, link.to].has(place)) { continue }
+        here = proposed.links.filter(link => [link.from, link.to].has(place)).map(link => link.road)
+        if here.any(other => group.has(other)) {
+          group = roads.filter(other => group.has(other) or here.has(other))
+        }
+      }
+    }
+
+    if group.size > 1 { groups.push_unique(group) }
+  }
+
+  groups
 }
 
 fn changes_more_than(opened: [LinkId], today: Network, proposed: Network) -> Bool {
@@ -490,9 +555,9 @@ fn today_plus(opened: [LinkId], today: Network, proposed: Network) -> Network {
     }
   }
 
-  road = proposed.links[opened[0]]
   for place in 0..today.places.size {
-    source = if place == road.from or place == road.to { proposed } else { today }
+    is_end = opened.any(id => [proposed.links[id].from, proposed.links[id].to].has(place))
+    source = if is_end { proposed } else { today }
     if source.junctions.get(place) is some(curve) { network.junctions[place] = curve }
   }
 
