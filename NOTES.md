@@ -18,9 +18,10 @@
    counted.
 4. The true total travel time, on roads and at junctions, is within the error that the report gives.
 5. A change smaller than that error is reported as inconclusive, never as better or worse.
-6. An added road that makes total travel worse by more than the error, alone or with the rest of the
-   proposal in place, is flagged. A change that cuts trips off is never said to help.
-7. A road that's judged alone gets no help from a closed road or a banned turn.
+6. An added road, or a group of them, that makes total travel worse by more than the error, alone or
+   with the rest of the proposal in place, is flagged. A change that cuts trips off is never said to
+   help.
+7. A road or a group that's judged alone gets no help from a closed road or a banned turn.
 8. A report warns whenever any solution behind it hasn't settled, whatever the options.
 9. Every pass counts exactly once in its junction's flow, and once in its trip's time.
 10. `--worse` counts a journey only if it loses its only route, or its trips lose more time than the
@@ -52,6 +53,8 @@ The rest:
   So a change that's undone doesn't count, and nor does a road that's built and left closed, a
   `ban` or `allow` that leaves the same turns banned, or a `junction` line that repeats today's
   settings, even if it writes out a default.
+- A group that's the whole proposal is still judged alone, as its roads are.
+- A road that's built and left closed isn't in any group, and doesn't join two groups into one.
 - Where several ways of dividing the trips are equally quick, the report shows one of them.
 - A `value ± error` has two decimal places, or as many more as it takes to show that the value
   exceeds its error, if it does. The error is rounded up, and covers the rounding of the value.

@@ -436,6 +436,8 @@ test "a road that connects trips has the right words in each section" with scena
     Causeway: CONNECTS 1 trip that would have no route without it
       For the 100 trips with a route either way:
       The change of 0.00 ± 0.01 minutes is within the solver's error: inconclusive.
+    West + East: BETTER
+      Total travel time falls by 1,200.00 ± 0.01 minutes (59.85%).
 
     Each added road alone, in today's town
     West: INCONCLUSIVE
@@ -445,6 +447,8 @@ test "a road that connects trips has the right words in each section" with scena
     Causeway: CONNECTS 1 trip that had no route
       For the 100 trips with a route either way:
       The change of 0.00 ± 0.01 minutes is within the solver's error: inconclusive.
+    West + East: BETTER
+      Total travel time falls by 1,200.00 ± 0.01 minutes (60.00%).
 
     Verdict: CONNECTS 1 trip that had no route
       For the 100 trips with a route either way:

@@ -306,11 +306,11 @@ fn warning(results: Study) -> Text? {
   }
 
   for addition in results.additions {
-    if not addition.is_settled { unsettled.push("traffic without {addition.road}") }
+    if not addition.is_settled { unsettled.push("traffic without {addition.name()}") }
   }
 
   for addition in results.additions_alone {
-    if not addition.is_settled { unsettled.push("traffic with {addition.road} alone") }
+    if not addition.is_settled { unsettled.push("traffic with {addition.name()} alone") }
   }
 
   if unsettled.is_empty() { return none }
@@ -328,7 +328,7 @@ fn additions(added: [Addition], baseline: Baseline) -> Text {
   }
 
   "{title}\n"
-    + added.map(addition => "{addition.road}: {judgment(addition.effect, baseline)}").join("")
+    + added.map(addition => "{addition.name()}: {judgment(addition.effect, baseline)}").join("")
 }
 
 fn headline(effect: Effect, baseline: Baseline) -> Text {

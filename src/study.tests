@@ -5,7 +5,7 @@ import ./town
 fn verdicts(text: Str, proposal: Str) -> List<(Text, Verdict)> {
   today = town.parse(text)
   results = run(today.network, today.network_with(proposal), today.demands(), Limits {})
-  results.additions.map(addition => (addition.road, addition.effect.verdict()))
+  results.additions.map(addition => (addition.name(), addition.effect.verdict()))
 }
 
 test "a road that's reopened, or opened the other way, is an addition" {
@@ -24,7 +24,7 @@ test "two roads that only do harm together are both flagged" {
     road Up North -> Middle minutes 0 capacity 9
     road Down Middle -> South minutes 0 capacity 9
     """
-  expect verdicts(braess, halves) == [("Up", :worse), ("Down", :worse)]
+  expect verdicts(braess, halves) == [("Up", :worse), ("Down", :worse), ("Up + Down", :worse)]
 }
 
 test "a direction that was open already stays open while its road is judged" {
@@ -54,5 +54,5 @@ test "a road that's judged alone gets no help from a closed road or a banned tur
   today = town.parse(text + obstacle)
   proposed = today.network_with("road First A -> B minutes 1 capacity 9\n{change}")
   alone = run(today.network, proposed, today.demands(), Limits {}).additions_alone
-  expect alone.any(addition => addition.road == "First" and addition.effect.verdict() == verdict)
+  expect alone.any(addition => addition.name() == "First" and addition.effect.verdict() == verdict)
 }
