@@ -143,6 +143,11 @@ fn added_roads(before: Network, after: Network) -> List<Text> {
 
 // Returns each added road by itself, and then each group. One part of a bypass does nothing alone.
 fn roads_and_groups(before: Network, after: Network) -> List<List<Text>> {
+  spec groups = group.find_all(before, after, added_roads(before, after))
+  claim result.size == added_roads(before, after).size + groups.size
+  claim every at, road in added_roads(before, after) { result[at] is [only] and only == road }
+  claim result[result.size - groups.size..] == groups
+
   roads = added_roads(before, after)
   roads.map(road => List.filled(1, road)) + group.find_all(before, after, roads)
 }
