@@ -1304,6 +1304,17 @@ test "no journey is worse" with scenarios {
   expect_report(town, proposal, "--summary --worse 5", expected)
 }
 
+test "a rise that's within the error is counted as inconclusive" with scenarios {
+  town = braess + "road Lane Farm -> Mill minutes 5 capacity 9\ntrips Farm -> Mill 3"
+  (closure, line_above) =
+    each(("", "No journey was found to be worse."), ("close Lane", "In all: 1 journey, 3 trips."))
+  options = each("--worse 1", "--worse 9 --summary")
+  with_proposal(town, "change NorthRing minutes 46\nchange SouthRing minutes 46\n{closure}", () => {
+    report = run_command("town proposal --tolerance 0.5 {options}").stdout
+    expect report.contains("\n{line_above}\nInconclusive rises: 1 journey, 4,000 trips.\n\nVerdict")
+  })
+}
+
 test "--worse needs a proposal, and a whole number from 1" with scenarios {
   town = "road High Mill -> Market minutes 5 capacity 10 delay 0\ntrips Mill -> Market 4\n"
   with_proposal(town, "change High minutes 3\n", () => {
