@@ -112,6 +112,47 @@ test "they add one section before the verdict, and change nothing else" (
   expect parts.join("\n\n") == write(results, Detail { ..detail, worse_rows: none })
 }
 
+test "each journey that shows a longer time is counted once, as worse or as inconclusive" (
+  seed: u32,
+  detail: Detail,
+) {
+  var rng = random.new(seed)
+  today = samples.random_network(edit rng)
+  var proposed = copy today
+  for id, link in today.links {
+    if rng.chance(0.1) { proposed.set_open(id, not link.is_open) }
+    minutes = link.curve.minutes + [0, 0.001, 0.005, 0.02, 3][rng.below(5)]
+    proposed.set_curve(id, Curve { ..link.curve, minutes })
+  }
+
+  // A row is known by its places, so no two journeys may have the same ones.
+  demands = Map.of(samples.random_demands(edit rng, today), line => ((line.from, line.to), line))
+  results = study.run(today, proposed, demands.values(), Limits { max_rounds: rng.below(3) })
+  whole = write(results, Detail { worse_rows: 99 })
+  worse = rows_under(whole, "Journeys made worse").filter(row => row[0].starts_with("P"))
+  unsure = rows_under(whole, "Journeys (")[2..].filter(row => {
+    row[3].to_float() is some(before)
+      and (row[4].to_float() else F64.infinity()) > before
+      and not worse.any(listed => listed[..2] == row[..2])
+  })
+
+  var ending = "\n"
+  ending += if worse.is_empty() {
+    "No journey was found to be worse.\n"
+  } else {
+    "In all: {plain_counts(worse)}.\n"
+  }
+
+  if not unsure.is_empty() { ending += "Inconclusive rises: {plain_counts(unsure)}.\n" }
+  report = write(results, Detail { ..detail, worse_rows: detail.worse_rows else 1 })
+  expect report.contains("{ending}\nVerdict")
+}
+
+fn plain_counts(rows: [List<Text>]) -> Text {
+  count = rows.sum(row => row[2].to_int() else panic("it isn't a number"))
+  "{rows.size.with_noun("journey")}, {count.with_noun("trip")}"
+}
+
 // Few fastest routes need a U-turn, so this looks at every turn.
 test "just the model's turns are banned, in a town and in a proposal" (seed: u32) {
   var rng = random.new(seed), model = Network.new(), rules = List<Rule>(), text = ""

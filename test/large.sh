@@ -45,6 +45,13 @@ awk '/^(Journeys|$)/ { section = $2; next }
     exit bad
   }' out || fail "the journeys made worse are wrong"
 
+# With a loose tolerance no rise is sure, so each one that the table shows is inconclusive.
+"$PROGRAM" town proposal --tolerance 1e-4 --worse 1 | tr -d , > loose
+rises=$(awk '/^(Journeys|$)/ { section = $2 }
+  section == "(average" && $1 ~ /^J[0-9]/ && $5 > $4 { journeys++; trips += $3 }
+  END { print journeys " journeys " trips " trips" }' loose)
+grep -qx "Inconclusive rises: $rises." loose || fail "the rises of $rises should be inconclusive"
+
 # Reads the printed routes, and checks them against the town's own lines.
 awk 'FNR == NR {
     if ($1 == "ban") banned[$2, $4] = 1
