@@ -1,13 +1,7 @@
 # Notes
 
 ## Open questions about the spec
-- The ticket for `--worse` lists the journeys that "get slower", and the spec says that a change
-  smaller than the solver's error is inconclusive. So a rise that the error could explain isn't listed
-  or counted, even if it shows in the table of journeys (rule 10). Should the section say how many
-  journeys it left out for that? It doesn't, since the ticket gives its exact lines.
-- Is it right to hold each journey to its own error, and not to the total's? A listed Extra can then
-  be smaller than the verdict's ±. With the total's, a town of 9,900 journeys listed none, though some
-  took 0.8 minutes longer.
+None.
 
 ## Rules that must always hold
 1. No route, selfish or ideal, uses a closed road, makes a banned turn or U-turn, or passes a place
@@ -24,10 +18,12 @@
 7. A road or a group that's judged alone gets no help from a closed road or a banned turn.
 8. A report warns whenever any solution behind it hasn't settled, whatever the options.
 9. Every pass counts exactly once in its junction's flow, and once in its trip's time.
-10. `--worse` counts a journey only if it loses its only route, or its trips lose more time than the
-    solver's error for that journey, before and after together.
+10. `--worse` counts a journey as worse only if it loses its only route, or its trips lose more time
+    than the solver's error for that journey, before and after together.
 11. `--worse` adds one section, and changes nothing else in the report.
-12. The counts after `In all` are the same for every N.
+12. The counts after `In all` and `Inconclusive rises` are the same for every N, and with `--summary`.
+13. With `--worse`, every journey that shows a longer time is counted exactly once, as worse or as
+    inconclusive.
 
 ## Other rules
 The owner has settled these:

@@ -43,6 +43,10 @@ pub fn of(network: Network, demands: [Demand], routing: Routing, limits: Limits)
   Outcome { solution, times, journey_minutes, total: Estimate { value, error }, trip_error }
 }
 
+pub fn Outcome.average_minutes(self, at: Size) -> F64 {
+  @journey_minutes[at] / F64(@solution.journeys[at].demand.trips)
+}
+
 // Returns the total over one journey's trips, with selfish routing. Both bounds hold, and in a
 // large town the total's is far wider than most journeys need.
 pub fn Outcome.journey_total(self, at: Size) -> Estimate {

@@ -182,18 +182,18 @@ fn journeys(scenarios: [Scenario]) -> Text {
 }
 
 fn journey_cell(outcome: Outcome, at: Size) -> Text {
-  journey = outcome.solution.journeys[at]
-  if journey.is_stranded() { return "no route" }
-  number(outcome.journey_minutes[at] / F64(journey.demand.trips), 2)
+  if outcome.solution.journeys[at].is_stranded() { return "no route" }
+  number(outcome.average_minutes(at), setback.shown_places)
 }
 
 fn worse_journeys(today: Scenario, proposed: Scenario, limit: RowLimit) -> Text {
-  // The last line counts all of them, whatever the limit.
+  // The last lines count all of them, and the inconclusive rises, whatever the limit.
   spec found = setback.find_all(today.selfish, proposed.selfish)
-  claim if not found.is_empty() { result.ends_with(in_all(found)) }
+  claim result.ends_with(worse_counts(today, proposed, found))
 
   setbacks = setback.find_all(today.selfish, proposed.selfish)
-  if setbacks.is_empty() { return "No journey was found to be worse.\n" }
+  counts = worse_counts(today, proposed, setbacks)
+  if setbacks.is_empty() { return counts }
   var rows: List<List<Text>> = [["From", "To", "Trips", "Before", "After", "Extra"]]
   for listed in setbacks.first_items(limit) {
     demand = today.demands[listed.journey]
@@ -207,11 +207,21 @@ fn worse_journeys(today: Scenario, proposed: Scenario, limit: RowLimit) -> Text 
     )
   }
 
-  section("Journeys made worse (times in minutes)", rows, name_columns: 2) + in_all(setbacks)
+  section("Journeys made worse (times in minutes)", rows, name_columns: 2) + counts
 }
 
-fn in_all(setbacks: [Setback]) -> Text {
-  "In all: {setbacks.size.with_noun("journey")}, {trips(setbacks.sum(counted => counted.trips))}.\n"
+fn worse_counts(today: Scenario, proposed: Scenario, setbacks: [Setback]) -> Text {
+  worse = count_line("In all", today, setbacks.map(counted => counted.journey))
+  unsure = setback.find_inconclusive(today.selfish, proposed.selfish)
+  (worse else "No journey was found to be worse.\n")
+    + (count_line("Inconclusive rises", today, unsure) else "")
+}
+
+// `counted` has positions in the table of journeys. Returns none if it's empty.
+fn count_line(label: Str, scenario: Scenario, counted: [Size]) -> Text? {
+  if counted.is_empty() { return none }
+  total = counted.sum(at => scenario.demands[at].trips)
+  "{label}: {counted.size.with_noun("journey")}, {trips(total)}.\n"
 }
 
 fn routes(scenario: Scenario, stage: Str) -> Text {

@@ -106,7 +106,9 @@ test "they add one section before the verdict, and change nothing else" (
   var parts = write(results, detail).split_text("\n\n").list()
   if detail.worse_rows is not none {
     added = parts.remove(parts.size - 2)
-    expect added.starts_with("Journeys made worse") or added == "No journey was found to be worse."
+    lines = added.lines().filter(line => not line.starts_with("Inconclusive rises: "))
+    expect added.starts_with("Journeys made worse")
+      or lines == ["No journey was found to be worse."]
   }
 
   expect parts.join("\n\n") == write(results, Detail { ..detail, worse_rows: none })

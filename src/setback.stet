@@ -50,6 +50,38 @@ pub fn find_all(before: Outcome, after: Outcome) -> List<Setback> {
   found.sorted_by(setback => setback.rank())
 }
 
+// Returns the journeys that show a longer time, though the solver's error could explain it.
+pub fn find_inconclusive(before: Outcome, after: Outcome) -> List<Size> {
+  require before.solution.journeys.size == after.solution.journeys.size
+  require before.journey_minutes.size == after.journey_minutes.size
+  require before.journey_minutes.size == before.solution.journeys.size
+
+  // A journey that looks slower is either here, once, or among those that `find_all` lists.
+  claim every at in 0..before.solution.journeys.size {
+    result.has(at) == (looks_slower(before, after, at) and not is_slower(before, after, at))
+  }
+
+  claim every place, at in result {
+    at < before.solution.journeys.size
+      and not is_cut_off(before, after, at)
+      and every earlier in result[..place] { earlier < at }
+  }
+
+  var found = List<Size>()
+  for at in 0..before.solution.journeys.size {
+    if looks_slower(before, after, at) and loss_of(before, after, at) is none { found.push(at) }
+  }
+
+  found
+}
+
+// Whether the table of journeys shows a longer time after than before.
+fn looks_slower(before: Outcome, after: Outcome, at: Size) -> Bool {
+  not before.solution.journeys[at].is_stranded()
+    and not after.solution.journeys[at].is_stranded()
+    and as_shown(after.average_minutes(at)) > as_shown(before.average_minutes(at))
+}
+
 spec fn Setback.is_between(self, before: Outcome, after: Outcome) -> Bool {
   @trips == before.solution.journeys[@journey].demand.trips and match @loss {
     :route => is_cut_off(before, after, @journey)
