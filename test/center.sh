@@ -41,3 +41,32 @@ check_against_mirror() {
 city 100 > morning
 awk 'BEGIN { for (y = 0; y < 100; y++) for (x = 0; x < 100; x++) print "trips", x "_" y, "-> 50_50 1" }' >> morning
 check_against_mirror
+
+# Random cities with one to four centers, bans, junctions and a proposal.
+for seed in 1 2 3 4; do
+  echo "seed $seed"
+  city 50 > morning
+  awk -v seed=$seed 'function anywhere() { return int(50 * rand()) "_" int(50 * rand()) }
+    BEGIN {
+      srand(seed)
+      for (i = 0; i < seed; i++) centers[i] = anywhere()
+      for (y = 0; y < 49; y++) for (x = 0; x < 49; x++) {
+        p = x "_" y
+        if (rand() < 0.2) print "ban E" p, "onto S" p, "at", p
+        if (rand() < 0.02) print "ban through at", p
+        if (rand() < 0.1) print "junction", p, "minutes", rand(), "capacity 6000"
+        if (rand() < 0.02) print "close E" p
+        for (i = 0; i < seed; i++) if (rand() < 0.7) print "trips", p, "->", centers[i], 1
+      }
+      for (i = 0; i < seed; i++) print "trips", anywhere(), "->", anywhere(), 5
+      print "trips Island ->", centers[0], 7
+      if (seed % 2) print "ban u-turns"
+    }' >> morning
+  echo 'road Tunnel 10_10 <-> 30_30 minutes 8 capacity 3000' > proposal
+  check_against_mirror proposal
+
+  # At a change of shift, trips go both ways at once. That's twice the work.
+  { cat morning; grep '^trips' evening; } > both
+  limit=$((2 * limit))
+  run_within_limit both proposal
+done
