@@ -1,6 +1,6 @@
 // How the trips from one place to another are divided among routes.
-import ./network { LinkId, Network, route_cost }
-import ./search { Tree }
+import ./network { End, LinkId, Network, cost_from }
+import ./spokes { Spokes }
 import ./town { Demand }
 import ./traffic { Switch, Traffic }
 
@@ -25,14 +25,26 @@ pub spec fn Journey.is_sound(self, network: Network) -> Bool {
 }
 
 // Nobody could save more than this share of their route's cost by taking any other legal route.
+// All the routes' costs are added up from the same end.
 pub spec fn Journey.is_within(self, share: F64, network: Network, costs: [F64]) -> Bool {
+  @is_within_from(:origin, share, network, costs)
+    or @is_within_from(:destination, share, network, costs)
+}
+
+pub spec fn Journey.is_within_from(
+  self,
+  end: End,
+  share: F64,
+  network: Network,
+  costs: [F64],
+) -> Bool {
   every route in @routes {
     every other: List<LinkId> {
       if network.is_route(@demand.from, @demand.to, other) {
         saves_at_most(
           share,
-          route_cost(network, costs, route.links),
-          route_cost(network, costs, other),
+          cost_from(end, network, costs, route.links),
+          cost_from(end, network, costs, other),
         )
       }
     }
@@ -46,12 +58,12 @@ pub spec fn saves_at_most(share: F64, cost: F64, other_cost: F64) -> Bool {
 pub spec fn Journey.routes_in_use(self) -> [Route] { @routes.filter(route => route.shares > 0) }
 
 // Puts all the trips on the fastest route, if there is one.
-pub fn Journey.new(demand: Demand, fastest: Tree) -> Journey {
-  proved require fastest.origin == demand.from
+pub fn Journey.new(demand: Demand, fastest: Spokes) -> Journey {
+  proved require fastest.hub.serves(demand)
   claim result.demand == demand and result.is_sound(fastest.network)
   claim result.routes == result.routes_in_use()
 
-  links = fastest.route_to(demand.to) else return Journey { demand, routes: [] }
+  links = fastest.route_for(demand) else return Journey { demand, routes: [] }
   Journey { demand, routes: [Route { links, shares: all_shares, past_shares: all_shares }] }
 }
 
@@ -62,14 +74,14 @@ pub fn Journey.trips_on(self, route: Route) -> F64 { F64(route.shares) * @trips_
 fn Journey.trips_per_share(self) -> F64 { F64(@demand.trips) / F64(all_shares) }
 
 // Adds the fastest route, with no trips on it yet, if it beats all those that are known.
-pub fn Journey.consider(edit self, fastest: Tree, traffic: Traffic) {
-  proved require fastest.origin == @demand.from and @is_sound(fastest.network)
+pub fn Journey.consider(edit self, fastest: Spokes, traffic: Traffic) {
+  proved require fastest.hub.serves(@demand) and @is_sound(fastest.network)
   claim @demand == old @demand and @is_sound(fastest.network)
   claim @routes_in_use() == (old self).routes_in_use()
 
-  cost = fastest.cost_to(@demand.to) else return
-  if @routes.any(route => traffic.cost_of(route.links) <= cost) { return }
-  links = fastest.route_to(@demand.to) else panic("a place that has a cost has a route")
+  cost = fastest.cost_for(@demand) else return
+  if @routes.any(route => traffic.cost_from(fastest.hub.end, route.links) <= cost) { return }
+  links = fastest.route_for(@demand) else panic("a place that has a cost has a route")
   @routes.push(Route { links, shares: 0, past_shares: 0 })
 }
 

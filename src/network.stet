@@ -79,6 +79,39 @@ pub fn Network.set_bans(edit self, link: LinkId, take banned_next: List<LinkId>)
   @links[link].banned_next = banned_next
 }
 
+// Returns the network with every link and every ban turned around. Each site keeps its id.
+pub fn Network.mirrored(self) -> Network {
+  claim result.mirrors(self)
+
+  places = @places.map(place => Place { name: place.name })
+  var mirror = Network { places, links: [], junctions: @junctions, through_bans: @through_bans }
+  for link in @links {
+    id = mirror.add_link(link.road, link.to, link.from, link.curve)
+    mirror.set_open(id, link.is_open)
+  }
+
+  for id, link in @links {
+    for next in link.banned_next { mirror.ban_turn(next, id) }
+  }
+
+  mirror
+}
+
+pub spec fn Network.mirrors(self, other: Network) -> Bool {
+  @has_opposite_links(other)
+    and identical(@junctions, other.junctions)
+    and every link in 0..@links.size {
+      every next in 0..@links.size { @may_turn(next, link) == other.may_turn(link, next) }
+    }
+}
+
+spec fn Network.has_opposite_links(self, other: Network) -> Bool {
+  @links.size == other.links.size and every id, link in @links {
+    twin = other.links[id]
+    link.from == twin.to and link.to == twin.from and link.is_open == twin.is_open
+  }
+}
+
 pub fn Network.site_count(self) -> Size { @links.size + @junctions.size }
 
 pub fn Network.site_curves(self) -> List<Curve> {
@@ -200,12 +233,31 @@ pub spec fn Network.is_cut_off(self, from: PlaceId, to: PlaceId) -> Bool {
   every route: List<LinkId> { not @is_route(from, to, route) }
 }
 
+pub type End = origin | destination
+
+// A route's cost, added up from one of its ends. The two sums differ only in how they round.
+pub spec fn cost_from(end: End, network: Network, costs: [F64], route: [LinkId]) -> F64 {
+  match end {
+    :origin => route_cost(network, costs, route)
+    :destination => backward_cost(network, costs, route)
+  }
+}
+
 // Each link counts once, and so does the junction between it and the link before. They're added up
 // in the order that they're driven, and round as floats do.
 pub spec fn route_cost(network: Network, costs: [F64], route: [LinkId]) -> F64 {
   last = route.last() else return 0
   step = if route.size == 1 { costs.get(last) else 0 } else { onward_cost(network, costs, last) }
   route_cost(network, costs, route[..route.size - 1]) + step
+}
+
+// The same links and junctions, added up from the last to the first.
+pub spec fn backward_cost(network: Network, costs: [F64], route: [LinkId]) -> F64 {
+  first = route.first() else return 0
+  drive = costs.get(first) else 0
+  junction = if route.size == 1 { none } else { network.junction_before(route[1]) }
+  step = if junction is some(site) { (costs.get(site) else 0) + drive } else { drive }
+  backward_cost(network, costs, route[1..]) + step
 }
 
 // The cost of passing the place where a link starts, and then driving the link.

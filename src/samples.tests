@@ -68,6 +68,21 @@ pub fn random_demands(
   })
 }
 
+// Trips from most places into a center or two, and sometimes out of one.
+pub fn central_demands(edit rng: random.Rng, network: Network) -> List<Demand> {
+  var demands = List<Demand>()
+  for number in 0..=rng.below(3) {
+    center = rng.below(network.places.size)
+    for place in 0..network.places.size {
+      (from, to) = if number == 1 { (center, place) } else { (place, center) }
+      if rng.chance(0.8) { demands.push(Demand { from, to, trips: 1 + rng.below(300) }) }
+    }
+  }
+
+  rng.shuffle(edit demands)
+  demands
+}
+
 // Streets between junctions J0_0, J0_1 and so on. All the blocks are alike, so many routes tie.
 pub fn grid(width: Int, height: Int) -> Text {
   var text = ""

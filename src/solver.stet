@@ -4,8 +4,8 @@
 // from settled. It then shifts trips among the routes that are known (gradient projection).
 import math
 import ./journey { Journey, saves_at_most }
-import ./network { LinkId, Network, route_cost }
-import ./search { Tree }
+import ./network { End, LinkId, Network, cost_from }
+import ./spokes { Plan, Spokes }
 import ./town { Demand }
 import ./traffic { Routing, Switch, Traffic, costs_at }
 
@@ -43,7 +43,6 @@ pub spec fn accounts_for(journeys: [Journey], network: Network, demands: [Demand
   }
 }
 
-// This is quickest when demands that start at the same place are next to each other.
 pub fn solve(network: Network, demands: [Demand], routing: Routing, limits: Limits) -> Solution {
   claim accounts_for(result.journeys, network, demands)
 
@@ -61,12 +60,13 @@ pub fn solve(network: Network, demands: [Demand], routing: Routing, limits: Limi
   // It only gives up when the rounds have run out.
   claim result.is_settled or result.rounds >= limits.max_rounds
 
-  var journeys = on_empty_roads(network, demands), rounds = 0
+  plan = Plan.new(network, demands)
+  var journeys = on_empty_roads(plan, demands), rounds = 0
   var switch = Switch.new(network.site_count())
   loop {
     spec counted = journeys
     var traffic = Traffic.new(network, routing, count_flows(network, journeys))
-    gap = find_cheaper_routes(network, traffic, edit journeys)
+    gap = find_cheaper_routes(plan, traffic, edit journeys)
     is_settled = gap.worst_share <= limits.tolerance
     if is_settled or rounds >= limits.max_rounds {
       drop_unused_routes(edit journeys)
@@ -84,19 +84,20 @@ pub fn solve(network: Network, demands: [Demand], routing: Routing, limits: Limi
   }
 }
 
-fn on_empty_roads(network: Network, demands: [Demand]) -> List<Journey> {
-  claim accounts_for(result, network, demands)
+fn on_empty_roads(plan: Plan, demands: [Demand]) -> List<Journey> {
+  proved require plan.serves(demands)
+  claim accounts_for(result, plan.network, demands)
   claim every journey in result { journey.routes == journey.routes_in_use() }
 
-  first = demands.first() else return []
-  costs = network.site_curves().map(curve => F64(curve.minutes))
-  var journeys = List<Journey>(), fastest = search.from(network, costs, first.from)
-  for demand in demands {
-    if fastest.origin != demand.from { fastest = search.from(network, costs, demand.from) }
-    journeys.push(Journey.new(demand, fastest))
+  first = plan.order.first() else return []
+  costs = plan.network.site_curves().map(curve => F64(curve.minutes))
+  var journeys = List<Journey?>.filled(demands.size, none), fastest = plan.search(first, costs)
+  for at in plan.order {
+    if fastest.hub != plan.hubs[at] { fastest = plan.search(at, costs) }
+    journeys[at] = Journey.new(demands[at], fastest)
   }
 
-  journeys
+  journeys.map(journey => journey else panic("the plan has every demand"))
 }
 
 // Flows are counted afresh in each round, and exactly, so that rounding errors can't pile up.
@@ -113,27 +114,30 @@ fn count_flows(network: Network, journeys: [Journey]) -> List<F64> {
   flows.map(flow => flow.value())
 }
 
-fn find_cheaper_routes(network: Network, traffic: Traffic, edit journeys: List<Journey>) -> Gap {
-  proved require every journey in journeys { journey.is_sound(network) }
-  proved require identical(traffic.network, network)
-  claim accounts_for(journeys, network, (old journeys).map(journey => journey.demand))
+fn find_cheaper_routes(plan: Plan, traffic: Traffic, edit journeys: List<Journey>) -> Gap {
+  proved require every journey in journeys { journey.is_sound(plan.network) }
+  proved require identical(traffic.network, plan.network)
+  proved require plan.serves(journeys.map(journey => journey.demand))
+  claim accounts_for(journeys, plan.network, (old journeys).map(journey => journey.demand))
   claim every at, journey in journeys {
     journey.routes_in_use() == (old journeys)[at].routes_in_use()
   }
 
-  claim result.covers(old journeys, network, traffic.costs)
+  claim every journey in old journeys { result.covers(journey, plan.network, traffic.costs) }
 
-  if journeys.is_empty() { return Gap {} }
-  var gap = Gap {}, cheapest = search.from(network, traffic.costs, journeys[0].demand.from)
-  for at, edit journey in journeys {
-    invariant identical(cheapest.network, network) and cheapest.is_fastest(traffic.costs)
-    invariant gap.covers((old journeys)[..at], network, traffic.costs)
-    invariant accounts_for(journeys, network, (old journeys).map(earlier => earlier.demand))
+  first = plan.order.first() else return Gap {}
+  var gap = Gap {}, cheapest = plan.search(first, traffic.costs)
+  for done, at in plan.order {
+    invariant identical(cheapest.network, plan.network) and cheapest.are_fastest(traffic.costs)
+    invariant accounts_for(journeys, plan.network, (old journeys).map(earlier => earlier.demand))
+    invariant every earlier in plan.order[..done] {
+      gap.covers((old journeys)[earlier], plan.network, traffic.costs)
+    }
 
-    origin = journey.demand.from
-    if cheapest.origin != origin { cheapest = search.from(network, traffic.costs, origin) }
-    least = cheapest.cost_to(journey.demand.to) else continue
-    gap.add(journey, traffic, least)
+    if cheapest.hub != plan.hubs[at] { cheapest = plan.search(at, traffic.costs) }
+    edit journey = journeys[at]
+    least = cheapest.cost_for(journey.demand) else continue
+    gap.add(journey, traffic, cheapest.hub.end, least)
     proof is_covered(gap, journey, cheapest, traffic.costs)
     journey.consider(cheapest, traffic)
   }
@@ -141,15 +145,15 @@ fn find_cheaper_routes(network: Network, traffic: Traffic, edit journeys: List<J
   gap
 }
 
-fn Gap.add(edit self, journey: Journey, traffic: Traffic, least: F64) {
+fn Gap.add(edit self, journey: Journey, traffic: Traffic, end: End, least: F64) {
   claim every share: F64 {
     if @worst_share <= share { old @worst_share <= share }
   }
 
-  claim @covers_saving(journey, traffic.network, traffic.costs, least)
+  claim @covers_saving(journey, traffic.network, traffic.costs, end, least)
 
   for route in journey.routes {
-    cost = traffic.cost_of(route.links)
+    cost = traffic.cost_from(end, route.links)
     if cost <= least { continue }
     @total += journey.trips_on(route) * (cost - least)
     @worst_share = max(@worst_share, (cost - least) / cost)

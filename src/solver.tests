@@ -61,6 +61,16 @@ test "so is every trip in a larger network" (seed: u32, routing: Routing) {
   expect_equilibrium(seed, routing, :large)
 }
 
+test "so is every trip into or out of a center" (
+  seed: u32,
+  scale: samples.Scale,
+  routing: Routing,
+) {
+  var rng = random.new(seed)
+  network = samples.random_network(edit rng, scale)
+  expect_settled(network, samples.central_demands(edit rng, network), routing)
+}
+
 test "so is every trip across a grid, where many routes are equally quick" (
   seed: u32,
   routing: Routing,
@@ -71,6 +81,18 @@ test "so is every trip across a grid, where many routes are equally quick" (
   across = "trips J0_0 -> J{width - 1}_{height - 1} {1 + rng.below(4000)}"
   grid = town.parse(samples.grid(width, height) + across)
   expect_settled(grid.network, grid.demands(), routing)
+}
+
+test "a lone route settles exactly, though its cost rounds differently from each end" {
+  text = """
+    road One A -> B minutes 0.1 capacity 1 delay 0
+    road Two B -> C minutes 0.2 capacity 1 delay 0
+    road Three C -> D minutes 0.3 capacity 1 delay 0
+    trips A -> D 1
+
+    """
+  others = each("", "trips B -> D 1\ntrips C -> D 1")
+  expect solved(text + others, :selfish, Limits { tolerance: 0 }).gap == Gap {}
 }
 
 test "a journey with a dozen or two routes settles among others" {

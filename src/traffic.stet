@@ -1,6 +1,6 @@
 // The flow at each site and what it costs to use, and how much to move from one route to another.
 import ./curve { Curve }
-import ./network { LinkId, Network, SiteId, route_cost }
+import ./network { End, LinkId, Network, SiteId, backward_cost, cost_from, route_cost }
 
 // What a driver counts as the cost of a road or a junction.
 pub type Routing =
@@ -73,6 +73,22 @@ pub fn Traffic.cost_of(self, route: [LinkId]) -> F64 {
   var total = 0.0
   for step, link in route {
     junction = if step == 0 { none } else { @junctions[link] }
+    total += if junction is some(site) { @costs[site] + @costs[link] } else { @costs[link] }
+  }
+
+  total
+}
+
+// This rounds just as a search from that end does, so a route never seems slower than itself.
+pub fn Traffic.cost_from(self, end: End, route: [LinkId]) -> F64 {
+  claim identical(result, cost_from(end, @network, @costs, route))
+
+  if end == :origin { return @cost_of(route) }
+  var total = 0.0
+  for step, link in reverse route {
+    invariant identical(total, backward_cost(@network, @costs, route[step..]))
+
+    junction = if step + 1 == route.size { none } else { @junctions[route[step + 1]] }
     total += if junction is some(site) { @costs[site] + @costs[link] } else { @costs[link] }
   }
 

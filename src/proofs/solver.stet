@@ -1,11 +1,9 @@
 // Why comparing each route with the cheapest covers every other route that a driver could take.
 part of solver
 
-spec fn Gap.covers(self, journeys: [Journey], network: Network, costs: [F64]) -> Bool {
+spec fn Gap.covers(self, journey: Journey, network: Network, costs: [F64]) -> Bool {
   every share: F64 {
-    if @worst_share <= share {
-      every journey in journeys { journey.is_within(share, network, costs) }
-    }
+    if @worst_share <= share { journey.is_within(share, network, costs) }
   }
 }
 
@@ -14,26 +12,25 @@ spec fn Gap.covers_saving(
   journey: Journey,
   network: Network,
   costs: [F64],
+  end: End,
   least: F64,
 ) -> Bool {
   every share: F64 {
     if @worst_share <= share {
       every route in journey.routes {
-        saves_at_most(share, route_cost(network, costs, route.links), least)
+        saves_at_most(share, cost_from(end, network, costs, route.links), least)
       }
     }
   }
 }
 
-proof fn is_covered(gap: Gap, journey: Journey, cheapest: Tree, costs: [F64]) {
-  require cheapest.origin == journey.demand.from and cheapest.is_fastest(costs)
-  require cheapest.cost_to(journey.demand.to) is some(cost)
-    and gap.covers_saving(journey, cheapest.network, costs, cost)
-  claim every share: F64 {
-    if gap.worst_share <= share { journey.is_within(share, cheapest.network, costs) }
-  }
+proof fn is_covered(gap: Gap, journey: Journey, cheapest: Spokes, costs: [F64]) {
+  require cheapest.hub.serves(journey.demand) and cheapest.are_fastest(costs)
+  require cheapest.cost_for(journey.demand) is some(cost)
+    and gap.covers_saving(journey, cheapest.network, costs, cheapest.hub.end, cost)
+  claim gap.covers(journey, cheapest.network, costs)
 
-  least = cheapest.cost_to(journey.demand.to) else return
+  least = cheapest.cost_for(journey.demand) else return
   prove every share: F64 {
     if gap.worst_share <= share { journey.is_within(share, cheapest.network, costs) }
   } by {
@@ -42,17 +39,17 @@ proof fn is_covered(gap: Gap, journey: Journey, cheapest: Tree, costs: [F64]) {
         if cheapest.network.is_route(journey.demand.from, journey.demand.to, other) {
           saves_at_most(
             share,
-            route_cost(cheapest.network, costs, route.links),
-            route_cost(cheapest.network, costs, other),
+            cost_from(cheapest.hub.end, cheapest.network, costs, route.links),
+            cost_from(cheapest.hub.end, cheapest.network, costs, other),
           )
         }
       }
     } by {
       dearer_saves_less(
         share,
-        route_cost(cheapest.network, costs, route.links),
+        cost_from(cheapest.hub.end, cheapest.network, costs, route.links),
         least,
-        route_cost(cheapest.network, costs, other),
+        cost_from(cheapest.hub.end, cheapest.network, costs, other),
       )
     }
   }

@@ -1,0 +1,83 @@
+// The fastest routes of all the journeys that share a hub. Those that end there are found by
+// searching the network's mirror image, in which every road and turn runs the other way.
+import ./hub { Hub }
+import ./network { LinkId, Network, PlaceId, backward_cost, cost_from, route_cost }
+import ./search { Tree }
+import ./town { Demand }
+
+// The searches that it takes to cover some demands.
+pub type Plan {
+  pub readonly network: read Network,
+  pub readonly hubs: List<Hub>,    // for each demand
+  pub readonly order: List<Size>,  // the demands' positions, with those that share a hub together
+  mirror: Network?,                // if any hub is a destination
+}
+  claim every at: Size { @order.has(at) == (at < @hubs.size) }
+  claim if @mirror is some(mirror) { mirror.mirrors(@network) }
+
+pub fn Plan.new(network: Network, demands: [Demand]) -> Plan {
+  claim identical(result.network, network) and result.serves(demands)
+
+  hubs = hub.choose(demands)
+  positions = List.filled_by(hubs.size, at => Size(at))
+  order = positions.sorted_by(at => (Int(hubs[at].end), hubs[at].place))
+  mirror = if hubs.any(chosen => chosen.end == :destination) { network.mirrored() } else { none }
+  Plan { network, hubs, order, mirror }
+}
+
+pub spec fn Plan.serves(self, demands: [Demand]) -> Bool {
+  @hubs.size == demands.size and every at, demand in demands { @hubs[at].serves(demand) }
+}
+
+// Searches from the hub of the demand at this position. `costs` has the time that each site takes.
+pub fn Plan.search(self, at: Size, costs: [F64]) -> Spokes {
+  claim identical(result.network, @network) and result.hub == @hubs[at]
+  claim result.are_fastest(costs)
+
+  start = @hubs[at]
+  tree = match start.end {
+    :origin => search.from(@network, costs, start.place)
+    :destination => search.from(@mirror else panic("this hub needed it"), costs, start.place)
+  }
+
+  Spokes { network: proof_only(@network), hub: start, tree }
+}
+
+pub type Spokes { pub readonly network: ProofOnly<Network>, pub readonly hub: Hub, tree: Tree }
+  claim @tree.origin == @hub.place
+  claim match @hub.end {
+    :origin => identical(@tree.network, @network)
+    :destination => @tree.network.mirrors(@network)
+  }
+
+// No legal route costs less than `cost_for` says.
+pub spec fn Spokes.are_fastest(self, costs: [F64]) -> Bool {
+  every demand: Demand {
+    if @hub.serves(demand) { @is_fastest_for(demand, costs) }
+  }
+}
+
+pub spec fn Spokes.is_fastest_for(self, demand: Demand, costs: [F64]) -> Bool {
+  every route: List<LinkId> {
+    if @network.is_route(demand.from, demand.to, route) {
+      @cost_for(demand) is some(least) and 0 <= least <= cost_from(@hub.end, @network, costs, route)
+    }
+  }
+}
+
+// Returns none if there's no route.
+pub fn Spokes.cost_for(self, demand: Demand) -> F64? {
+  @tree.cost_to(if @hub.end == :origin { demand.to } else { demand.from })
+}
+
+pub fn Spokes.route_for(self, demand: Demand) -> List<LinkId>? {
+  proved require @hub.serves(demand)
+
+  // The route is legal, and there's no answer only if there's no legal route.
+  claim if result is some(found) { @network.is_route(demand.from, demand.to, found) }
+  claim if result is none { @network.is_cut_off(demand.from, demand.to) }
+
+  if @hub.end == :origin { return @tree.route_to(demand.to) }
+  backward = try @tree.route_to(demand.from)
+  backward.reversed()
+}

@@ -1,0 +1,52 @@
+import random
+import ./samples
+
+test "routes from either end are legal, and as fast as a plain search's" (
+  seed: u32,
+  scale: samples.Scale,
+) {
+  var rng = random.new(seed)
+  network = samples.random_network(edit rng, scale)
+  costs = samples.curves(network).map(curve => F64(curve.minutes))
+  demands = samples.central_demands(edit rng, network)
+  plan = Plan.new(network, demands)
+  for at, demand in demands {
+    found = plan.search(at, costs)
+    least = samples.least_cost(network, costs, demand.from, demand.to)
+    expect (found.cost_for(demand) else F64.infinity()) == least
+    if found.route_for(demand) is some(route) {
+      expect samples.is_legal(network, demand.from, demand.to, route)
+      expect samples.sites(network, route).sum(site => costs[site]) == least
+    } else {
+      expect least == F64.infinity()
+    }
+  }
+}
+
+// A new search begins wherever the hub changes.
+fn searches_for(demands: [Demand]) -> Int {
+  network = Network.new()
+  plan = Plan.new(network, demands)
+  expect plan.order.sorted() == List.filled_by(demands.size, at => Size(at))
+  var hubs = plan.order.map(at => plan.hubs[at])
+  hubs.dedup()
+  hubs.size
+}
+
+test "a round takes at most a search for each origin, or two for each destination" (seed: u32) {
+  var rng = random.new(seed)
+  (origins, destinations) = (1 << rng.below(8), 1 << rng.below(8))
+  demands = List.filled_by(rng.below(500), _ => Demand {
+    from: rng.below(origins),
+    to: rng.below(destinations),
+    trips: 1,
+  })
+
+  expect searches_for(demands) <= min(origins, 2 * destinations)
+}
+
+test "trips both into a center and out of it take two searches" {
+  inward = List.filled_by(50, place => Demand { from: place, to: 7, trips: 1 })
+  outward = List.filled_by(50, place => Demand { from: 7, to: place, trips: 1 })
+  expect searches_for(inward + outward) == 2
+}
