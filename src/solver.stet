@@ -93,6 +93,15 @@ fn on_empty_roads(plan: Plan, demands: [Demand]) -> List<Journey> {
   costs = plan.network.site_curves().map(curve => F64(curve.minutes))
   var journeys = List<Journey?>.filled(demands.size, none), fastest = plan.search(first, costs)
   for at in plan.order {
+    invariant identical(fastest.network, plan.network) and journeys.size == demands.size
+    invariant every position, found in journeys {
+      if found is some(journey) {
+        journey.demand == demands[position]
+          and journey.is_sound(plan.network)
+          and journey.routes == journey.routes_in_use()
+      }
+    }
+
     if fastest.hub != plan.hubs[at] { fastest = plan.search(at, costs) }
     journeys[at] = Journey.new(demands[at], fastest)
   }
@@ -130,6 +139,10 @@ fn find_cheaper_routes(plan: Plan, traffic: Traffic, edit journeys: List<Journey
   for done, at in plan.order {
     invariant identical(cheapest.network, plan.network) and cheapest.are_fastest(traffic.costs)
     invariant accounts_for(journeys, plan.network, (old journeys).map(earlier => earlier.demand))
+    invariant every later in plan.order[done..] {
+      identical(journeys[later], (old journeys)[later])
+    }
+
     invariant every earlier in plan.order[..done] {
       gap.covers((old journeys)[earlier], plan.network, traffic.costs)
     }
@@ -140,6 +153,10 @@ fn find_cheaper_routes(plan: Plan, traffic: Traffic, edit journeys: List<Journey
     gap.add(journey, traffic, cheapest.hub.end, least)
     proof is_covered(gap, journey, cheapest, traffic.costs)
     journey.consider(cheapest, traffic)
+  }
+
+  prove every at, journey in old journeys {
+    plan.order.has(at) and gap.covers(journey, plan.network, traffic.costs)
   }
 
   gap

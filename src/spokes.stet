@@ -5,6 +5,8 @@ import ./network { LinkId, Network, PlaceId, backward_cost, cost_from, route_cos
 import ./search { Tree }
 import ./town { Demand }
 
+part proofs/spokes
+
 // The searches that it takes to cover some demands.
 pub type Plan {
   pub readonly network: read Network,
@@ -13,6 +15,7 @@ pub type Plan {
   mirror: Network?,                // if any hub is a destination
 }
   claim every at: Size { @order.has(at) == (at < @hubs.size) }
+  claim every step, at in @order { not @order[..step].has(at) }
   claim if @mirror is some(mirror) { mirror.mirrors(@network) }
 
 pub fn Plan.new(network: Network, demands: [Demand]) -> Plan {
@@ -40,7 +43,14 @@ pub fn Plan.search(self, at: Size, costs: [F64]) -> Spokes {
     :destination => search.from(@mirror else panic("this hub needed it"), costs, start.place)
   }
 
-  Spokes { network: proof_only(@network), hub: start, tree }
+  found = Spokes { network: proof_only(@network), hub: start, tree }
+  prove every demand: Demand {
+    if found.hub.serves(demand) { found.is_fastest_for(demand, costs) }
+  } by {
+    beats_every_route(found, demand, costs)
+  }
+
+  found
 }
 
 pub type Spokes { pub readonly network: ProofOnly<Network>, pub readonly hub: Hub, tree: Tree }
