@@ -1510,6 +1510,39 @@ test "a run that stops early warns, unless that's within the tolerance" with sce
   })
 }
 
+test "a nearly empty pair of roads settles, with no warning" with scenarios {
+  town = """
+    road Gate Yard -> Street minutes 0 capacity 100 delay 10 power 1
+    road Ramp Yard -> Street minutes 0 capacity 1000 delay 1
+    road Main Home -> Work minutes 10 capacity 10 delay 0
+    trips Yard -> Street 2
+    trips Home -> Work 3
+    """
+  expected = """
+    Roads (flow and ideal flow in trips, delay in minutes)
+    Road  From  To      Flow  Load  Delay  Ideal
+    Gate  Yard  Street   0.0    0%   0.00    0.0
+    Ramp  Yard  Street   2.0    0%   0.00    2.0
+    Main  Home  Work     3.0   30%   0.00    3.0
+
+    Journeys (average minutes per trip)
+    From  To      Trips   Time  Ideal
+    Yard  Street      2   0.00   0.00
+    Home  Work        3  10.00  10.00
+
+    Every trip has a route.
+
+    Totals (times in minutes)
+    Trips with a route                                5
+    Trips with no route                               0
+    Total travel time                      30.00 ± 0.01
+    With ideal routing                     30.00 ± 0.01
+    Lost to selfish routing  inconclusive (0.00 ± 0.01)
+
+    """
+  with_town(town, () => expect run_command("town") == CommandResult { stdout: expected })
+}
+
 test "an empty town has nothing to travel" with scenarios {
   with_town("", () => expect lines_of("town").has("Total travel time 0.00 ± 0.01"))
 }
