@@ -1,6 +1,7 @@
 import random
 import ./samples { braess, shortcut }
 import ./town
+import ./curve { Curve }
 
 fn solved(text: Str, routing: Routing, limits: Limits = Limits {}) -> Solution {
   described = town.parse(text)
@@ -81,6 +82,26 @@ test "so is every trip across a grid, where many routes are equally quick" (
   across = "trips J0_0 -> J{width - 1}_{height - 1} {1 + rng.below(4000)}"
   grid = town.parse(samples.grid(width, height) + across)
   expect_settled(grid.network, grid.demands(), routing)
+}
+
+test "so is every trip on nearly empty roads that take next to no time" (
+  seed: u32,
+  scale: samples.Scale,
+  routing: Routing,
+) {
+  var rng = random.new(seed)
+  var network = samples.random_network(edit rng, scale)
+  for id, link in copy network.links {
+    network.set_curve(id, Curve { ..link.curve, minutes: 0, delay: F64(rng.below(11)) })
+  }
+
+  for _, edit curve in network.junctions { curve.minutes = 0 }
+  demands = samples.random_demands(edit rng, network, scale)
+  expect_settled(
+    network,
+    demands.map(demand => Demand { ..demand, trips: 1 + rng.below(5) }),
+    routing,
+  )
 }
 
 test "a lone route settles exactly, though its cost rounds differently from each end" {
