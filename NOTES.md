@@ -9,7 +9,7 @@ None.
 2. No trip is lost. Each one is on a route, or is listed with its exact count as having none, and
    it's only listed if there really is none.
 3. When the report says that traffic has settled, nobody can find a faster route, with junction time
-   counted.
+   counted. On a trip of under a minute, a saving below a billionth of a minute counts as none.
 4. The true total travel time, on roads and at junctions, is within the error that the report gives.
 5. A change smaller than that error is reported as inconclusive, never as better or worse.
 6. An added road, or a group of them, that makes total travel worse by more than the error, alone or

@@ -52,7 +52,9 @@ pub spec fn Journey.is_within_from(
 }
 
 pub spec fn saves_at_most(share: F64, cost: F64, other_cost: F64) -> Bool {
-  cost <= other_cost or (cost - other_cost) / cost <= share
+  cost <= other_cost
+    or (cost - other_cost) / cost <= share
+    or (cost < 1 and cost - other_cost < 1e-9)  // On so short a trip, this counts as no saving.
 }
 
 pub spec fn Journey.routes_in_use(self) -> [Route] { @routes.filter(route => route.shares > 0) }

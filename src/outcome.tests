@@ -37,6 +37,17 @@ test "the error covers a total that's much further off than the gap" {
   expect early.total.value.is_near(exact, early.total.error)
 }
 
+test "the error covers savings that are too small to keep the traffic from settling" {
+  // Everyone starts on One, though nearly all would save 8e-10 minutes on Two.
+  text = """
+    road One A -> B minutes 0 capacity 1000000000 delay 9e-13 power 1
+    road Two A -> B minutes 1e-10 capacity 1 delay 0
+    trips A -> B 1000000000000
+    """
+  total = total_of(text, :selfish)
+  expect total.value.is_near(900, 1e-6) and total.value.is_near(100, total.error)
+}
+
 test "a journey of few trips has a small part of the error, and none has more than all of it" {
   described = town.parse(braess + "trips Home -> North 2")
   found = of(described.network, described.demands(), :selfish, Limits {})

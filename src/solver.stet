@@ -173,9 +173,14 @@ fn Gap.add(edit self, journey: Journey, traffic: Traffic, end: End, least: F64) 
     cost = traffic.cost_from(end, route.links)
     if cost <= least { continue }
     @total += journey.trips_on(route) * (cost - least)
+    if is_negligible(cost - least, cost) { continue }
     @worst_share = max(@worst_share, (cost - least) / cost)
   }
 }
+
+// A trip can be so short that no shift is fine enough to get within the tolerance's share of it. So
+// this much doesn't keep traffic from settling, though it's in `Gap.total`, and so in the errors.
+fn is_negligible(saving: F64, cost: F64) -> Bool { cost < 1 and saving < 1e-9 }
 
 fn rebalance(edit journeys: List<Journey>, edit traffic: Traffic, edit switch: Switch) {
   claim have_only_routes_of(journeys, old journeys)

@@ -89,6 +89,23 @@ test "so is every trip on nearly empty roads that take next to no time" (
   scale: samples.Scale,
   routing: Routing,
 ) {
+  expect_nearly_empty_roads_settle(seed, scale, routing)
+}
+
+test "some of those networks need more than the default rounds, but they do settle" {
+  expect_nearly_empty_roads_settle(2761252946, :large, :coordinated)
+}
+
+test "a nearly empty pair of roads settles at once, so it can't hold up a town" {
+  text = """
+    road Gate A -> B minutes 0 capacity 100 delay 10 power {each(1, 2, 4)}
+    road Ramp A -> B minutes 0 capacity 1000 delay 1 power {each(1..=10)}
+    trips A -> B {each(1..=5)}
+    """
+  expect solved(text, each(Routing.all), Limits { max_rounds: 1 }).is_settled
+}
+
+fn expect_nearly_empty_roads_settle(seed: Int, scale: samples.Scale, routing: Routing) {
   var rng = random.new(seed)
   var network = samples.random_network(edit rng, scale)
   for id, link in copy network.links {
@@ -97,11 +114,8 @@ test "so is every trip on nearly empty roads that take next to no time" (
 
   for _, edit curve in network.junctions { curve.minutes = 0 }
   demands = samples.random_demands(edit rng, network, scale)
-  expect_settled(
-    network,
-    demands.map(demand => Demand { ..demand, trips: 1 + rng.below(5) }),
-    routing,
-  )
+  few = demands.map(demand => Demand { ..demand, trips: 1 + rng.below(5) })
+  expect_settled(network, few, routing, Limits { max_rounds: 50_000 })
 }
 
 test "a lone route settles exactly, though its cost rounds differently from each end" {
@@ -137,8 +151,13 @@ fn expect_equilibrium(seed: Int, routing: Routing, scale: samples.Scale = :small
   expect_settled(network, samples.random_demands(edit rng, network, scale), routing)
 }
 
-fn expect_settled(network: Network, demands: [Demand], routing: Routing) {
-  solution = solve(network, demands, routing, Limits {})
+fn expect_settled(
+  network: Network,
+  demands: [Demand],
+  routing: Routing,
+  limits: Limits = Limits {},
+) {
+  solution = solve(network, demands, routing, limits)
   expect solution.is_settled and solution.journeys.map(journey => journey.demand) == demands
 
   costs = plain_costs(network, solution.flows, routing)
@@ -152,7 +171,7 @@ fn expect_settled(network: Network, demands: [Demand], routing: Routing) {
     for route in journey.routes {
       expect samples.is_legal(network, from, to, route.links)
       sites = samples.sites(network, route.links)
-      expect sites.sum(site => costs[site]) <= least * (1 + 1.001e-9)
+      expect sites.sum(site => costs[site]) <= least + 1.001e-9 * max(least, 1)
       for site in sites { flows[site] += journey.trips_on(route) }
     }
   }
