@@ -368,6 +368,38 @@ test "a road isn't judged alone as well if it's the whole proposal" with scenari
   })
 }
 
+test "a delay that's changed and put back isn't a change" with scenarios {
+  town = """
+    road Old A <-> B minutes 10 capacity 100
+    trips A -> B 100
+    """
+  proposal = """
+    road New A -> B minutes 5 capacity 100
+    change Old delay 5
+    change Old delay 1.5
+    """
+  expected = """
+    Every trip has a route.
+
+    Totals (times in minutes)
+                                                 before                       after
+    Trips with a route                              100                         100
+    Trips with no route                               0                           0
+    Total travel time                   1,150.00 ± 0.01               575.00 ± 0.01
+    With ideal routing                  1,150.00 ± 0.01               575.00 ± 0.01
+    Lost to selfish routing  inconclusive (0.00 ± 0.01)  inconclusive (0.00 ± 0.01)
+
+    Each added road, with the rest of the proposal in place
+    New: BETTER
+      Total travel time falls by 575.00 ± 0.01 minutes (50.00%).
+
+    Verdict: BETTER
+      Total travel time falls by 575.00 ± 0.01 minutes (50.00%).
+
+    """
+  expect_report(town, proposal, "--summary", expected)
+}
+
 test "a road that replaces a closed one isn't said to connect trips that had no route"
     with scenarios {
   town = """
