@@ -1,3 +1,4 @@
+import random
 import ./effect { Verdict }
 import ./samples { braess, shortcut }
 import ./town
@@ -55,4 +56,27 @@ test "a road that's judged alone gets no help from a closed road or a banned tur
   proposed = today.network_with("road First A -> B minutes 1 capacity 9\n{change}")
   alone = run(today.network, proposed, today.demands(), Limits {}).additions_alone
   expect alone.any(addition => addition.name() == "First" and addition.effect.verdict() == verdict)
+}
+
+test "a road is the whole proposal just if all other settings end as they are today" (seed: u32) {
+  var rng = random.new(seed)
+  tenths = 1 + rng.below(999)
+  required: List<Text> = ["minutes {F64(tenths) / 10}", "capacity {1 + rng.below(999)}"]
+  defaults: List<Text> = ["delay {F64(15 * tenths) / 1000}", "power 4"]
+  written = (required + defaults.filter(_ => rng.chance(0.5))).join(" ")
+  today = town.parse("road Old A <-> B {written}\njunction A {written}\ntrips A -> B 100")
+
+  rewritten = (required + defaults.filter(_ => rng.chance(0.5))).join(" ")
+  var proposal = "road New A -> B minutes 5 capacity 100\njunction A {rewritten}\n"
+  var is_undone = true
+  for setting in required + defaults {
+    if rng.chance(0.3) { continue }
+    stretch = if rng.chance(0.5) { "Old" } else { "Old from B" }
+    name = setting.cut(' ').0
+    proposal.add("change {stretch} {name} {if name == "power" { 5 } else { 1000 }}\n")
+    if rng.chance(0.8) { proposal.add("change {stretch} {setting}\n") } else { is_undone = false }
+  }
+
+  results = run(today.network, today.network_with(proposal), today.demands(), Limits {})
+  expect results.additions_alone.is_empty() == is_undone
 }
