@@ -47,8 +47,8 @@ The rest:
 - Going back by a different road, such as the other half of a pair of one-way roads, isn't a U-turn.
 - Whether one added road is the whole proposal goes by the town that results, and not by the lines.
   So a change that's undone doesn't count, and nor does a road that's built and left closed, a
-  `ban` or `allow` that leaves the same turns banned, or a `junction` line that repeats today's
-  settings, even if it writes out a default.
+  `ban` or `allow` that leaves the same turns banned, or a `change` or `junction` line that repeats
+  today's settings, even if it writes out a default.
 - A group that's the whole proposal is still judged alone, as its roads are.
 - A road that's built and left closed isn't in any group, and doesn't join two groups into one.
 - Where several ways of dividing the trips are equally quick, the report shows one of them.

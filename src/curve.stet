@@ -21,6 +21,9 @@ pub fn Curve.delay_at_capacity(self) -> F64 { @delay else usual_delay_share * @m
 
 // Writing out the usual delay changes no setting, though it may round differently.
 pub fn Curve.has_same_settings(self, other: Curve) -> Bool {
+  claim if self == other { result }
+  claim if result { other == Curve { ..self, delay: other.delay } }
+
   delay = @delay_at_capacity()
   (@minutes, @capacity, @power) == (other.minutes, other.capacity, other.power)
     and (delay - other.delay_at_capacity()).abs() <= 2 * F64.epsilon() * delay

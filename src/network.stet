@@ -202,13 +202,13 @@ pub fn Network.bans(self, link: LinkId, next: LinkId) -> Bool {
   @links[link].banned_next.has(next) or @through_bans.cover(link, next, at: @links[link].to)
 }
 
-// It doesn't matter how a turn came to be banned.
+// It doesn't matter how a turn came to be banned, or whether the usual delay is written out.
 pub fn Network.has_same_links(self, other: Network) -> Bool {
   claim result
     == (@links.size == other.links.size and every id, link in @links {
       twin = other.links[id]
       (link.road, link.from, link.to) == (twin.road, twin.from, twin.to)
-        and link.curve == twin.curve
+        and link.curve.has_same_settings(twin.curve)
         and link.is_open == twin.is_open
         and every next in @places[link.to].exits { @bans(id, next) == other.bans(id, next) }
     })
@@ -216,7 +216,8 @@ pub fn Network.has_same_links(self, other: Network) -> Bool {
   if @links.size != other.links.size { return false }
   for id, link in @links {
     twin = other.links[id]
-    if (Link { ..link, banned_next: twin.banned_next }) != twin { return false }
+    if (Link { ..link, curve: twin.curve, banned_next: twin.banned_next }) != twin { return false }
+    if not link.curve.has_same_settings(twin.curve) { return false }
 
     // Trying every turn is slow where many roads meet.
     has_through_ban = @through_bans.may_cover(link.to) or other.through_bans.may_cover(link.to)
