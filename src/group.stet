@@ -87,8 +87,6 @@ fn labels_of(ends: [List<PlaceId>]) -> List<Size> {
 
   var joined = graph.UnionFind.new()
   for road, places in ends {
-    invariant every done in 0..road { is_joined_below(done, joined, ends, done) }
-
     for other in 0..road {
       invariant every done in 0..road { is_joined_below(done, joined, ends, done) }
       invariant is_joined_below(other, joined, ends, road)

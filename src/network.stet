@@ -87,7 +87,6 @@ pub fn Network.mirrored(self) -> Network {
   var mirror = Network { places, links: [], junctions: @junctions, through_bans: @through_bans }
   for id, link in @links {
     invariant mirror.links.size == id and mirror.has_opposite_links(self)
-    invariant every turned in mirror.links { turned.banned_next.is_empty() }
 
     _ = mirror.add_link(link.road, link.to, link.from, link.curve)
     mirror.set_open(id, link.is_open)
@@ -118,12 +117,6 @@ fn Network.banned_before(self) -> List<List<LinkId>> {
 
   var banned = List.filled(@links.size, List<LinkId>())
   for id, link in @links {
-    invariant every onto, earlier in banned {
-      every other: LinkId {
-        earlier.has(other) == (other < id and @links[other].banned_next.has(onto))
-      }
-    }
-
     for done, next in link.banned_next {
       invariant every onto, earlier in banned {
         every other: LinkId {

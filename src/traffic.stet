@@ -86,8 +86,6 @@ pub fn Traffic.cost_from(self, end: End, route: [LinkId]) -> F64 {
   if end == :origin { return @cost_of(route) }
   var total = 0.0
   for step, link in reverse route {
-    invariant identical(total, backward_cost(@network, @costs, route[step..]))
-
     junction = if step + 1 == route.size { none } else { @junctions[route[step + 1]] }
     total += if junction is some(site) { @costs[site] + @costs[link] } else { @costs[link] }
   }

@@ -5,12 +5,8 @@ proof fn beats_every_route(found: Spokes, demand: Demand, costs: [F64]) {
   require found.tree.is_fastest(costs), found.hub.serves(demand)
   claim found.is_fastest_for(demand, costs)
 
-  if found.hub.end == :origin {
-    prove found.tree.is_fastest_to(demand.to, costs)
-    return
-  }
+  if found.hub.end == :origin { return }
 
-  prove found.tree.is_fastest_to(demand.from, costs)
   prove every route: List<LinkId> {
     if found.network.is_route(demand.from, demand.to, route) {
       found.cost_for(demand) is some(least)
@@ -40,8 +36,4 @@ proof fn costs_the_same(network: Network, mirror: Network, costs: [F64], route: 
 
   if route.is_empty() { return }
   costs_the_same(network, mirror, costs, route[1..])
-  prove identical(route.reversed()[..route.size - 1], route[1..].reversed())
-  if route.size > 1 {
-    prove mirror.links[route[0]].from == network.links[route[1]].from
-  }
 }
