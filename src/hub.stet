@@ -16,8 +16,11 @@ pub spec fn Hub.serves(self, demand: Demand) -> Bool {
   }
 }
 
+// Searching this many links takes too little time to be worth saving.
+const few_links = 1000
+
 // Returns a hub for each demand.
-pub fn choose(demands: [Demand]) -> List<Hub> {
+pub fn choose(demands: [Demand], link_count: Size) -> List<Hub> {
   claim result.size == demands.size and every at, hub in result { hub.serves(demands[at]) }
 
   origins = demands.map(demand => Hub.new(demand, :origin))
@@ -25,8 +28,10 @@ pub fn choose(demands: [Demand]) -> List<Hub> {
   mixed = busier_ends(demands)
   other = if searches(mixed) < searches(destinations) { mixed } else { destinations }
 
-  // Searching backward takes a second network and breaks ties differently, so it has to save a lot.
-  if 2 * searches(other) < searches(origins) { other } else { origins }
+  // Searching backward takes a second network, and picks differently among equally quick routes. So
+  // it has to save most of the searches, and some real work.
+  saved = searches(origins) - searches(other)
+  if saved > searches(other) and saved * link_count > few_links { other } else { origins }
 }
 
 // This suits a town whose trips go both into its centers and out of them.

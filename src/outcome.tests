@@ -108,7 +108,16 @@ test "an early answer agrees with the settled one, to within their errors" (
 ) {
   var rng = random.new(seed)
   network = samples.random_network(edit rng)
-  demands = samples.random_demands(edit rng, network)
+  expect_early_answers_agree(network, samples.random_demands(edit rng, network), routing)
+}
+
+test "so does one for trips into or out of a center" (seed: u32, routing: Routing) {
+  var rng = random.new(seed)
+  network = samples.random_network(edit rng, :large)
+  expect_early_answers_agree(network, samples.central_demands(edit rng, network), routing)
+}
+
+fn expect_early_answers_agree(network: Network, demands: [Demand], routing: Routing) {
   settled = of(network, demands, routing, Limits {})
   expect settled.total.error <= 0.001 * settled.total.value + 1e-6
 

@@ -126,7 +126,9 @@ test "a lone route settles exactly, though its cost rounds differently from each
     trips A -> D 1
 
     """
-  others = each("", "trips B -> D 1\ntrips C -> D 1")
+
+  // With more trips to D in a larger town, the search starts from D.
+  others = each("", "{samples.grid(17, 17)}trips B -> D 1\ntrips C -> D 1")
   expect solved(text + others, :selfish, Limits { tolerance: 0 }).gap == Gap {}
 }
 

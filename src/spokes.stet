@@ -21,7 +21,7 @@ pub type Plan {
 pub fn Plan.new(network: Network, demands: [Demand]) -> Plan {
   claim identical(result.network, network) and result.serves(demands)
 
-  hubs = hub.choose(demands)
+  hubs = hub.choose(demands, network.links.size)
   positions = List.filled_by(hubs.size, at => Size(at))
   order = positions.sorted_by(at => (Int(hubs[at].end), hubs[at].place))
   mirror = if hubs.any(chosen => chosen.end == :destination) { network.mirrored() } else { none }

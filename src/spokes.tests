@@ -8,10 +8,10 @@ test "routes from either end are legal, and as fast as a plain search's" (
   var rng = random.new(seed)
   network = samples.random_network(edit rng, scale)
   costs = samples.curves(network).map(curve => F64(curve.minutes))
-  demands = samples.central_demands(edit rng, network)
-  plan = Plan.new(network, demands)
-  for at, demand in demands {
-    found = plan.search(at, costs)
+  for demand in samples.random_demands(edit rng, network, scale) {
+    start = Hub.new(demand, if rng.chance(0.5) { :origin } else { :destination })
+    plan = Plan { network, hubs: [start], order: [0], mirror: network.mirrored() }
+    found = plan.search(0, costs)
     least = samples.least_cost(network, costs, demand.from, demand.to)
     expect (found.cost_for(demand) else F64.infinity()) == least
     if found.route_for(demand) is some(route) {
@@ -23,9 +23,9 @@ test "routes from either end are legal, and as fast as a plain search's" (
   }
 }
 
-// A new search begins wherever the hub changes.
+// Counts the searches in a town of over 1,000 links. A new one begins wherever the hub changes.
 fn searches_for(demands: [Demand]) -> Int {
-  network = Network.new()
+  network = town.parse(samples.grid(17, 17)).network
   plan = Plan.new(network, demands)
   expect plan.order.sorted() == List.filled_by(demands.size, at => Size(at))
   var hubs = plan.order.map(at => plan.hubs[at])
