@@ -1,13 +1,8 @@
 import ./samples { braess, shortcut }
 import ./solver { Limits }
-import ./town
 
 fn effect_of(text: Str, proposal: Str, limits: Limits = Limits {}) -> Effect {
-  today = town.parse(text)
-  between(
-    outcome.of(today.network, today.demands(), :selfish, limits),
-    outcome.of(today.network_with(proposal), today.demands(), :selfish, limits),
-  )
+  samples.study_of(text, proposal, limits).effect else panic("a proposal is always judged")
 }
 
 test "Braess's shortcut is worse, and closing it or banning the turn is better" {

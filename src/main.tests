@@ -1,6 +1,6 @@
 // These tests run the real main on a simulated machine.
 import server/scenarios { CommandResult, run_command, start_command }
-import ./samples { braess, shortcut }
+import ./samples { braess, braess_with, shortcut }
 
 fn with_town(town: Str, scene: fn()) {
   scenarios.run(main, autostart: false, files: [("town", town)], scene)
@@ -196,12 +196,7 @@ fn expect_report(town: Str, proposal: Str, options: Str, expected: Str) {
 }
 
 test "two harmful roads that hide each other are flagged alone" with scenarios {
-  town = """
-    road NorthBridge Home -> North minutes 0 capacity 40 delay 40 power 1
-    road NorthRing North -> Work minutes 45 capacity 40 delay 0
-    road SouthRing Home -> South minutes 45 capacity 40 delay 0
-    road SouthBridge South -> Work minutes 0 capacity 40 delay 40 power 1
-    trips Home -> Work 40
+  town = braess_with(40) + """
     road Lane Farm -> Dairy minutes 100 capacity 100 delay 0
     trips Farm -> Dairy 10
     """
@@ -245,13 +240,7 @@ test "two harmful roads that hide each other are flagged alone" with scenarios {
 }
 
 test "a road that's judged alone keeps the proposal's bans onto it" with scenarios {
-  town = """
-    road NorthBridge Home -> North minutes 0 capacity 40 delay 40 power 1
-    road NorthRing North -> Work minutes 45 capacity 40 delay 0
-    road SouthRing Home -> South minutes 45 capacity 40 delay 0
-    road SouthBridge South -> Work minutes 0 capacity 40 delay 40 power 1
-    trips Home -> Work 40
-    """
+  town = braess_with(40)
   proposal = """
     road Cut1 North -> South minutes 0 capacity 100 delay 0
     road Cut2 North -> South minutes 0 capacity 100 delay 0
@@ -491,12 +480,7 @@ test "a road that connects trips has the right words in each section" with scena
 }
 
 test "two harmful bypasses that are each written in two parts are flagged alone" with scenarios {
-  town = """
-    road NorthBridge Home -> North minutes 0 capacity 4 delay 40 power 1
-    road NorthRing North -> Work minutes 45 capacity 4 delay 0
-    road SouthRing Home -> South minutes 45 capacity 4 delay 0
-    road SouthBridge South -> Work minutes 0 capacity 4 delay 40 power 1
-    trips Home -> Work 4
+  town = braess_with(4) + """
     road Far X -> Y minutes 30 capacity 10 delay 0
     trips X -> Y 4
     """

@@ -9,9 +9,7 @@ import ./town { Demand }
 const place_count = 4
 
 fn report_on(text: Str, proposal: Str, detail: Detail = Detail { has_routes: true }) -> Text {
-  today = town.parse(text)
-  results = study.run(today.network, today.network_with(proposal), today.demands(), Limits {})
-  write(results, detail)
+  write(samples.study_of(text, proposal), detail)
 }
 
 test "a report has the model's routes, stranded trips and verdicts" (seed: u32) {

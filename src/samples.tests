@@ -1,7 +1,9 @@
-// Random networks, and slow, plain answers about them, for the other modules' tests.
+// What the other modules' tests share: sample and random towns, and slow, plain answers about them.
 import random
 import ./curve { Curve }
 import ./network { LinkId, Network, PlaceId }
+import ./solver { Limits }
+import ./study { Study }
 import ./town { Demand }
 
 pub table Scale | most_places: Int | most_links: Int | most_demands: Int {
@@ -109,7 +111,35 @@ pub const braess = """
 
   """
 
+// The same town with its trips and capacities scaled alike, so that each trip takes just as long.
+pub fn braess_with(trips: Int) -> Text { braess.replace("4000", "{trips}") }
+
 pub const shortcut = "road Shortcut North -> South minutes 0 capacity 4000\n"
+
+// Reads the text of a town and of a proposal, and studies them as the command does.
+pub fn study_of(text: Str, proposal: Str, limits: Limits = Limits {}) -> Study {
+  today = town.parse(text)
+  study.run(today.network, today.network_with(proposal), today.demands(), limits)
+}
+
+// Checks the cost and the route that a search found against the plain search below.
+pub fn expect_fastest(
+  network: Network,
+  costs: [F64],
+  from: PlaceId,
+  to: PlaceId,
+  found_cost: F64?,
+  found_route: List<LinkId>?,
+) {
+  least = least_cost(network, costs, from, to)
+  expect (found_cost else F64.infinity()) == least
+  if found_route is some(route) {
+    expect is_legal(network, from, to, route)
+    expect sites(network, route).sum(site => costs[site]) == least
+  } else {
+    expect least == F64.infinity()
+  }
+}
 
 pub fn is_legal(network: Network, from: PlaceId, to: PlaceId, route: [LinkId]) -> Bool {
   var place = from

@@ -38,13 +38,6 @@ test "routes are legal, and as fast as a plain search's" (seed: u32, scale: samp
   costs = samples.curves(network).map(curve => F64(curve.minutes))
   tree = from(network, costs, 0)
   for place in 0..network.places.size {
-    least = samples.least_cost(network, costs, 0, place)
-    expect (tree.cost_to(place) else F64.infinity()) == least
-    if tree.route_to(place) is some(route) {
-      expect samples.is_legal(network, 0, place, route)
-      expect samples.sites(network, route).sum(site => costs[site]) == least
-    } else {
-      expect least == F64.infinity()
-    }
+    samples.expect_fastest(network, costs, 0, place, tree.cost_to(place), tree.route_to(place))
   }
 }

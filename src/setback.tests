@@ -2,14 +2,10 @@ import random
 import ./planted
 import ./samples { braess, shortcut }
 import ./solver { Limits }
-import ./town
 
 fn setbacks_of(text: Str, proposal: Str, limits: Limits = Limits {}) -> List<Setback> {
-  today = town.parse(text)
-  find_all(
-    outcome.of(today.network, today.demands(), :selfish, limits),
-    outcome.of(today.network_with(proposal), today.demands(), :selfish, limits),
-  )
+  scenarios = samples.study_of(text, proposal, limits).scenarios
+  find_all(scenarios[0].selfish, scenarios[1].selfish)
 }
 
 // Journey n has these trips, and has road Rn to itself, which takes no time.
@@ -68,7 +64,7 @@ test "a lost route is listed however early the solver stops" {
 }
 
 test "the error of a busy town's total doesn't hide a small journey's loss" {
-  text = braess.replace("4000", "4000000")
+  text = samples.braess_with(4_000_000)
     + "road Lane Farm -> Work minutes 5 capacity 1 delay 0\ntrips Farm -> Work 1"
   expect setbacks_of(text, "change Lane minutes 6")
     == [Setback { journey: 1, trips: 1, loss: :minutes(1) }]

@@ -55,11 +55,11 @@ test "every trip is on a legal route that's as cheap as any, or has none" (
   seed: u32,
   routing: Routing,
 ) {
-  expect_equilibrium(seed, routing)
+  expect_random_trips_settle(samples.random_network, seed, :small, routing)
 }
 
 test "so is every trip in a larger network" (seed: u32, routing: Routing) {
-  expect_equilibrium(seed, routing, :large)
+  expect_random_trips_settle(samples.random_network, seed, :large, routing)
 }
 
 test "so is every trip into or out of a center" (
@@ -133,23 +133,23 @@ test "a lone route settles exactly, though its cost rounds differently from each
 }
 
 test "a journey with a dozen or two routes settles among others" {
-  expect_roads_settle(1410599, :selfish, :large)
+  expect_random_trips_settle(samples.random_roads, 1410599, :large, :selfish)
 }
 
 // These didn't settle in 500 rounds without `follow_trend`, or with fewer sweeps before it.
 test "journeys that undo each other's shifts still settle" {
-  expect_roads_settle(each(1468, 3480, 6638, 7745, 8212, 56307, 57829, 135275), each(Routing.all))
+  seed = each(1468, 3480, 6638, 7745, 8212, 56307, 57829, 135275)
+  expect_random_trips_settle(samples.random_roads, seed, :small, each(Routing.all))
 }
 
-fn expect_roads_settle(seed: Int, routing: Routing, scale: samples.Scale = :small) {
+fn expect_random_trips_settle(
+  draw_network: fn(edit random.Rng, samples.Scale) -> Network,
+  seed: Int,
+  scale: samples.Scale,
+  routing: Routing,
+) {
   var rng = random.new(seed)
-  network = samples.random_roads(edit rng, scale)
-  expect_settled(network, samples.random_demands(edit rng, network, scale), routing)
-}
-
-fn expect_equilibrium(seed: Int, routing: Routing, scale: samples.Scale = :small) {
-  var rng = random.new(seed)
-  network = samples.random_network(edit rng, scale)
+  network = draw_network(edit rng, scale)
   expect_settled(network, samples.random_demands(edit rng, network, scale), routing)
 }
 

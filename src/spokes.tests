@@ -12,14 +12,8 @@ test "routes from either end are legal, and as fast as a plain search's" (
     start = Hub.new(demand, if rng.chance(0.5) { :origin } else { :destination })
     plan = Plan { network, hubs: [start], order: [0], mirror: network.mirrored() }
     found = plan.search(0, costs)
-    least = samples.least_cost(network, costs, demand.from, demand.to)
-    expect (found.cost_for(demand) else F64.infinity()) == least
-    if found.route_for(demand) is some(route) {
-      expect samples.is_legal(network, demand.from, demand.to, route)
-      expect samples.sites(network, route).sum(site => costs[site]) == least
-    } else {
-      expect least == F64.infinity()
-    }
+    (cost, route) = (found.cost_for(demand), found.route_for(demand))
+    samples.expect_fastest(network, costs, demand.from, demand.to, cost, route)
   }
 }
 

@@ -1,12 +1,9 @@
 import random
 import ./effect { Verdict }
-import ./samples { braess, shortcut }
-import ./town
+import ./samples { braess, shortcut, study_of }
 
 fn verdicts(text: Str, proposal: Str) -> List<(Text, Verdict)> {
-  today = town.parse(text)
-  results = run(today.network, today.network_with(proposal), today.demands(), Limits {})
-  results.additions.map(addition => (addition.name(), addition.effect.verdict()))
+  study_of(text, proposal).additions.map(addition => (addition.name(), addition.effect.verdict()))
 }
 
 test "a road that's reopened, or opened the other way, is an addition" {
@@ -52,9 +49,8 @@ test "a road that's judged alone gets no help from a closed road or a banned tur
     ("", "close Middle", Verdict.better),
     ("", "ban Middle onto Last at C", Verdict.better),
   )
-  today = town.parse(text + obstacle)
-  proposed = today.network_with("road First A -> B minutes 1 capacity 9\n{change}")
-  alone = run(today.network, proposed, today.demands(), Limits {}).additions_alone
+  proposal = "road First A -> B minutes 1 capacity 9\n{change}"
+  alone = study_of(text + obstacle, proposal).additions_alone
   expect alone.any(addition => addition.name() == "First" and addition.effect.verdict() == verdict)
 }
 
@@ -64,7 +60,7 @@ test "a road is the whole proposal just if all other settings end as they are to
   required: List<Text> = ["minutes {F64(tenths) / 10}", "capacity {1 + rng.below(999)}"]
   defaults: List<Text> = ["delay {F64(15 * tenths) / 1000}", "power 4"]
   written = (required + defaults.filter(_ => rng.chance(0.5))).join(" ")
-  today = town.parse("road Old A <-> B {written}\njunction A {written}\ntrips A -> B 100")
+  text = "road Old A <-> B {written}\njunction A {written}\ntrips A -> B 100"
 
   rewritten = (required + defaults.filter(_ => rng.chance(0.5))).join(" ")
   var proposal = "road New A -> B minutes 5 capacity 100\njunction A {rewritten}\n"
@@ -77,6 +73,5 @@ test "a road is the whole proposal just if all other settings end as they are to
     if rng.chance(0.8) { proposal.add("change {stretch} {setting}\n") } else { is_undone = false }
   }
 
-  results = run(today.network, today.network_with(proposal), today.demands(), Limits {})
-  expect results.additions_alone.is_empty() == is_undone
+  expect study_of(text, proposal).additions_alone.is_empty() == is_undone
 }
