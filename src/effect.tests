@@ -14,7 +14,7 @@ test "Braess's shortcut is worse, and closing it or banning the turn is better" 
   ).verdict() == :better
 }
 
-test "the same shortcut helps when traffic is light" {
+test "Braess's shortcut helps when traffic is light" {
   expect effect_of(braess.replace("Work 4000", "Work 1000"), shortcut).verdict() == :better
 }
 

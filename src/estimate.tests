@@ -30,7 +30,7 @@ test "the printed range holds the true one, and gives the same verdict" (seed: u
   }
 }
 
-test "so does that of the largest and smallest numbers, and of a tie" {
+test "the printed range holds the true one for the largest and smallest numbers, and for a tie" {
   size = each(0.0, 5e-324, 1e-20, 0.005, 0.125, 1.005, 123456789012345.67, 1e23, F64.max_value())
   expect_faithful(Estimate { value: each(size, -size), error: each(0.0, 1e-20, 0.005, size) })
 }

@@ -17,7 +17,7 @@ fn lines_of(arguments: Str) -> List<Text> {
   result.stdout.lines().map(line => line.words().list().join(" "))
 }
 
-test "a town's whole report" with scenarios {
+test "a town's report has its tables, routes and totals" with scenarios {
   expected = """
     Roads (flow and ideal flow in trips, delay in minutes)
     Road         From   To        Flow  Load  Delay    Ideal
@@ -50,7 +50,8 @@ test "a town's whole report" with scenarios {
   })
 }
 
-test "a proposal's whole report" with scenarios {
+test "a proposal's report has before and after side by side, and ends with its verdict"
+    with scenarios {
   expected = """
     Roads (flow and ideal flow in trips, delay in minutes)
                                   Flow     Flow    Load   Load   Delay  Delay    Ideal    Ideal
@@ -114,14 +115,14 @@ fn expect_ending(town: Str, proposal: Str, ending: [Text]) {
   })
 }
 
-test "a change that helps" with scenarios {
+test "a change that saves time is BETTER" with scenarios {
   expect_ending(braess + shortcut, "close Shortcut", [
     "Verdict: BETTER",
     "Total travel time falls by 60,000.00 ± 0.11 minutes (18.75%).",
   ])
 }
 
-test "a change that's smaller than the error" with scenarios {
+test "a change that's smaller than the error is INCONCLUSIVE" with scenarios {
   expect_ending(braess, "change NorthRing minutes 44.99999", [
     "Verdict: INCONCLUSIVE",
     "The change of -0.02 ± 0.07 minutes is within the solver's error: inconclusive.",
@@ -133,13 +134,13 @@ test "a rise from next to nothing has no percentage" with scenarios {
   expect_ending(town, "change R minutes 100", ["Total travel time rises by 500.00 ± 0.01 minutes."])
 }
 
-test "a change that cuts everyone off" with scenarios {
+test "a change that cuts everyone off has no times to compare" with scenarios {
   expect_ending(braess, "close NorthRing\nclose SouthRing", [
     "Verdict: CUTS OFF 4,000 trips that had a route",
   ])
 }
 
-test "a change that cuts some trips off and connects others" with scenarios {
+test "a change that cuts some trips off and connects others gives both counts" with scenarios {
   town = braess + shortcut + "trips North -> South 1\ntrips Farm -> Home 2"
   expect_ending(town, "close Shortcut\nroad Lane Farm -> Home minutes 1 capacity 9", [
     "Verdict: CUTS OFF 1 trip that had a route",
@@ -149,7 +150,7 @@ test "a change that cuts some trips off and connects others" with scenarios {
   ])
 }
 
-test "a change that connects trips, and leaves the others alone" with scenarios {
+test "a change that connects trips, and leaves the others alone, only CONNECTS" with scenarios {
   expect_ending(braess + "trips Farm -> Home 2", "road Lane Farm -> Home minutes 1 capacity 9", [
     "Verdict: CONNECTS 2 trips that had no route",
     "For the 4,000 trips with a route either way:",
@@ -157,7 +158,7 @@ test "a change that connects trips, and leaves the others alone" with scenarios 
   ])
 }
 
-test "a change that connects trips, and slows the others" with scenarios {
+test "a change that connects trips, and slows the others, is WORSE for the rest" with scenarios {
   expect_ending(braess + "trips North -> South 1", shortcut, [
     "Shortcut: CONNECTS 1 trip that would have no route without it, but WORSE for the rest",
     "For the 4,000 trips with a route either way:",
@@ -1292,7 +1293,7 @@ test "one journey of one trip is worse, and those with no route today aren't" wi
   expect_report(town, proposal, "--summary --routes --worse 1", expected)
 }
 
-test "no journey is worse" with scenarios {
+test "--worse says so if no journey is worse" with scenarios {
   town = """
     road High Mill -> Market minutes 5 capacity 10 delay 0
     trips Mill -> Market 4

@@ -84,7 +84,7 @@ fn repeated_passes(passes: Int) -> Text {
   text
 }
 
-test "it covers that case at a junction that has more passes than the town has trips" {
+test "the error covers the worst case at a junction that has more passes than the town has trips" {
   (power, switching) = (each(1..=10), each(1.0, 200.0, 5000.0))
   settled_time = 3 * (1 + switching / 1000).powi(power) / 1000
   var network = copy town.parse(
@@ -111,7 +111,10 @@ test "an early answer agrees with the settled one, to within their errors" (
   expect_early_answers_agree(network, samples.random_demands(edit rng, network), routing)
 }
 
-test "so does one for trips into or out of a center" (seed: u32, routing: Routing) {
+test "an early answer for trips into or out of a center agrees with the settled one" (
+  seed: u32,
+  routing: Routing,
+) {
   var rng = random.new(seed)
   network = samples.random_network(edit rng, :large)
   expect_early_answers_agree(network, samples.central_demands(edit rng, network), routing)
@@ -197,7 +200,7 @@ test "the error covers a delay that's too small for a float to hold" {
   expect total.value.is_near(0.15 * 1e198 * 5e-324, total.error)
 }
 
-test "it covers such a delay at a junction that each trip passes 200 times" {
+test "the error covers a delay too small for a float, at a junction that's passed 200 times" {
   described = town.parse(repeated_passes(200) + "trips A -> B 9000000000000000000")
   var network = copy described.network
   network.junctions[1] = Curve { minutes: 1.5e-323, capacity: 1, power: 10 }

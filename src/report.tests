@@ -88,7 +88,7 @@ test "the journeys made worse are the model's, for every limit" (seed: u32) {
   }
 }
 
-test "they add one section before the verdict, and change nothing else" (
+test "--worse adds one section before the verdict, and changes nothing else" (
   seed: u32,
   detail: Detail,
 ) {
@@ -244,7 +244,9 @@ test "every figure in a report is a number, however extreme the roads" (
   }
 }
 
-test "so is every figure for a junction that the most trips pass twice" (curve: Curve) {
+test "every figure in a report is a number when the most trips pass a junction twice" (
+  curve: Curve,
+) {
   today = town.parse("""
     road In A -> X minutes 1 capacity 1
     road Out X -> B minutes 1 capacity 1

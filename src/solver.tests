@@ -58,11 +58,11 @@ test "every trip is on a legal route that's as cheap as any, or has none" (
   expect_random_trips_settle(samples.random_network, seed, :small, routing)
 }
 
-test "so is every trip in a larger network" (seed: u32, routing: Routing) {
+test "trips in a larger network settle on the cheapest legal routes" (seed: u32, routing: Routing) {
   expect_random_trips_settle(samples.random_network, seed, :large, routing)
 }
 
-test "so is every trip into or out of a center" (
+test "trips into or out of a center settle on the cheapest legal routes" (
   seed: u32,
   scale: samples.Scale,
   routing: Routing,
@@ -72,7 +72,7 @@ test "so is every trip into or out of a center" (
   expect_settled(network, samples.central_demands(edit rng, network), routing)
 }
 
-test "so is every trip across a grid, where many routes are equally quick" (
+test "trips across a grid, where many routes are equally quick, settle on the cheapest" (
   seed: u32,
   routing: Routing,
 ) {
@@ -84,7 +84,7 @@ test "so is every trip across a grid, where many routes are equally quick" (
   expect_settled(grid.network, grid.demands(), routing)
 }
 
-test "so is every trip on nearly empty roads that take next to no time" (
+test "trips on nearly empty roads that take next to no time settle on the cheapest routes" (
   seed: u32,
   scale: samples.Scale,
   routing: Routing,
@@ -92,7 +92,7 @@ test "so is every trip on nearly empty roads that take next to no time" (
   expect_nearly_empty_roads_settle(seed, scale, routing)
 }
 
-test "some of those networks need more than the default rounds, but they do settle" {
+test "a nearly empty network that needs more than the default rounds does settle" {
   expect_nearly_empty_roads_settle(2761252946, :large, :coordinated)
 }
 
@@ -136,7 +136,8 @@ test "a journey with a dozen or two routes settles among others" {
   expect_random_trips_settle(samples.random_roads, 1410599, :large, :selfish)
 }
 
-// These didn't settle in 500 rounds without `follow_trend`, or with fewer sweeps before it.
+// These networks didn't settle in 500 rounds without `follow_trend`, or with fewer sweeps before
+// it.
 test "journeys that undo each other's shifts still settle" {
   seed = each(1468, 3480, 6638, 7745, 8212, 56307, 57829, 135275)
   expect_random_trips_settle(samples.random_roads, seed, :small, each(Routing.all))
