@@ -1,6 +1,9 @@
 // The verdicts on each added road, with the rest of the proposal in place and alone.
 import server/scenarios
-import ../main { expect_ending, expect_report, lines_of, with_proposal }
+import ../main {
+  expect_ending, lines_of, report_on, rows_under, saved_report, verdicts_alone, verdicts_with_rest,
+  with_proposal,
+}
 import ../samples { braess, braess_with, shortcut }
 
 test "a harmful road is flagged inside a proposal that helps" with scenarios {
@@ -33,38 +36,14 @@ test "two harmful roads that hide each other are flagged alone" with scenarios {
     road Cut2 North -> South minutes 0 capacity 100 delay 0
     road Bypass Farm -> Dairy minutes 10 capacity 100 delay 0
     """
-  expected = """
-    Every trip has a route.
-
-    Totals (times in minutes)
-                                                 before            after
-    Trips with a route                               50               50
-    Trips with no route                               0                0
-    Total travel time                   3,600.00 ± 0.01  3,300.00 ± 0.01
-    With ideal routing                  3,600.00 ± 0.01  2,687.50 ± 0.01
-    Lost to selfish routing  inconclusive (0.00 ± 0.01)    612.50 ± 0.01
-
-    Each added road, with the rest of the proposal in place
-    Cut1: INCONCLUSIVE
-      The change of 0.00 ± 0.01 minutes is within the solver's error: inconclusive.
-    Cut2: INCONCLUSIVE
-      The change of 0.00 ± 0.01 minutes is within the solver's error: inconclusive.
-    Bypass: BETTER
-      Total travel time falls by 900.00 ± 0.01 minutes (21.43%).
-
-    Each added road alone, in today's town
-    Cut1: WORSE
-      Total travel time rises by 600.00 ± 0.01 minutes (16.67%).
-    Cut2: WORSE
-      Total travel time rises by 600.00 ± 0.01 minutes (16.67%).
-    Bypass: BETTER
-      Total travel time falls by 900.00 ± 0.01 minutes (25.00%).
-
-    Verdict: BETTER
-      Total travel time falls by 300.00 ± 0.01 minutes (8.33%).
-
-    """
-  expect_report(town, proposal, "--summary", expected)
+  report = report_on(town, proposal, "--summary")
+  expect verdicts_with_rest(report) == [
+    "Cut1: INCONCLUSIVE",
+    "Cut2: INCONCLUSIVE",
+    "Bypass: BETTER",
+  ]
+  expect verdicts_alone(report) == ["Cut1: WORSE", "Cut2: WORSE", "Bypass: BETTER"]
+  expect report == saved_report("two-harmful-roads")
 }
 
 test "a road that's judged alone keeps the proposal's bans onto it" with scenarios {
@@ -74,34 +53,9 @@ test "a road that's judged alone keeps the proposal's bans onto it" with scenari
     road Cut2 North -> South minutes 0 capacity 100 delay 0
     ban NorthBridge onto Cut1 at North
     """
-  expected = """
-    Every trip has a route.
-
-    Totals (times in minutes)
-                                                 before            after
-    Trips with a route                               40               40
-    Trips with no route                               0                0
-    Total travel time                   2,600.00 ± 0.01  3,200.00 ± 0.01
-    With ideal routing                  2,600.00 ± 0.01  2,587.50 ± 0.01
-    Lost to selfish routing  inconclusive (0.00 ± 0.01)    612.50 ± 0.01
-
-    Each added road, with the rest of the proposal in place
-    Cut1: INCONCLUSIVE
-      The change of 0.00 ± 0.01 minutes is within the solver's error: inconclusive.
-    Cut2: WORSE
-      Total travel time rises by 600.00 ± 0.01 minutes (23.08%).
-
-    Each added road alone, in today's town
-    Cut1: INCONCLUSIVE
-      The change of 0.00 ± 0.01 minutes is within the solver's error: inconclusive.
-    Cut2: WORSE
-      Total travel time rises by 600.00 ± 0.01 minutes (23.08%).
-
-    Verdict: WORSE
-      Total travel time rises by 600.00 ± 0.01 minutes (23.08%).
-
-    """
-  expect_report(town, proposal, "--summary", expected)
+  report = report_on(town, proposal, "--summary")
+  expect verdicts_alone(report) == ["Cut1: INCONCLUSIVE", "Cut2: WORSE"]
+  expect report == saved_report("ban-onto-added-road")
 }
 
 test "a direction that's reopened alone has the proposal's settings and turns" with scenarios {
@@ -120,30 +74,10 @@ test "a direction that's reopened alone has the proposal's settings and turns" w
     allow Drive onto Ford at A
     change Main minutes 15
     """
-  expected = """
-    Every trip has a route.
-
-    Totals (times in minutes)
-                                                 before                       after
-    Trips with a route                              110                         110
-    Trips with no route                               0                           0
-    Total travel time                   2,220.00 ± 0.01               650.00 ± 0.01
-    With ideal routing                  2,220.00 ± 0.01               650.00 ± 0.01
-    Lost to selfish routing  inconclusive (0.00 ± 0.01)  inconclusive (0.00 ± 0.01)
-
-    Each added road, with the rest of the proposal in place
-    Ford: BETTER
-      Total travel time falls by 1,000.00 ± 0.01 minutes (60.61%).
-
-    Each added road alone, in today's town
-    Ford: BETTER
-      Total travel time falls by 1,500.00 ± 0.01 minutes (67.57%).
-
-    Verdict: BETTER
-      Total travel time falls by 1,570.00 ± 0.01 minutes (70.72%).
-
-    """
-  expect_report(town, proposal, "--summary", expected)
+  report = report_on(town, proposal, "--summary")
+  expect rows_under(report, "Each added road alone")
+    == ["Ford: BETTER", "Total travel time falls by 1,500.00 ± 0.01 minutes (67.57%)."]
+  expect report == saved_report("reopened-direction")
 }
 
 test "a road isn't judged alone as well if it's the whole proposal" with scenarios {
@@ -195,26 +129,10 @@ test "a delay that's changed and put back isn't a change" with scenarios {
     change Old delay 5
     change Old delay 1.5
     """
-  expected = """
-    Every trip has a route.
-
-    Totals (times in minutes)
-                                                 before                       after
-    Trips with a route                              100                         100
-    Trips with no route                               0                           0
-    Total travel time                   1,150.00 ± 0.01               575.00 ± 0.01
-    With ideal routing                  1,150.00 ± 0.01               575.00 ± 0.01
-    Lost to selfish routing  inconclusive (0.00 ± 0.01)  inconclusive (0.00 ± 0.01)
-
-    Each added road, with the rest of the proposal in place
-    New: BETTER
-      Total travel time falls by 575.00 ± 0.01 minutes (50.00%).
-
-    Verdict: BETTER
-      Total travel time falls by 575.00 ± 0.01 minutes (50.00%).
-
-    """
-  expect_report(town, proposal, "--summary", expected)
+  report = report_on(town, proposal, "--summary")
+  expect verdicts_with_rest(report) == ["New: BETTER"]
+  expect verdicts_alone(report) == []
+  expect report == saved_report("delay-put-back")
 }
 
 test "a road that replaces a closed one isn't said to connect trips that had no route"
@@ -227,29 +145,11 @@ test "a road that replaces a closed one isn't said to connect trips that had no 
     close Old
     road New A <-> B minutes 9 capacity 100 delay 0
     """
-  expected = """
-    Every trip has a route.
-
-    Totals (times in minutes)
-                                                 before                       after
-    Trips with a route                              100                         100
-    Trips with no route                               0                           0
-    Total travel time                     300.00 ± 0.01               900.00 ± 0.01
-    With ideal routing                    300.00 ± 0.01               900.00 ± 0.01
-    Lost to selfish routing  inconclusive (0.00 ± 0.01)  inconclusive (0.00 ± 0.01)
-
-    Each added road, with the rest of the proposal in place
-    New: CONNECTS 100 trips that would have no route without it
-
-    Each added road alone, in today's town
-    New: INCONCLUSIVE
-      The change of 0.00 ± 0.01 minutes is within the solver's error: inconclusive.
-
-    Verdict: WORSE
-      Total travel time rises by 600.00 ± 0.01 minutes (200.00%).
-
-    """
-  expect_report(town, proposal, "--summary", expected)
+  report = report_on(town, proposal, "--summary")
+  expect verdicts_with_rest(report)
+    == ["New: CONNECTS 100 trips that would have no route without it"]
+  expect verdicts_alone(report) == ["New: INCONCLUSIVE"]
+  expect report == saved_report("replaced-road")
 }
 
 test "a road that connects trips has the right words in each section" with scenarios {
@@ -263,46 +163,18 @@ test "a road that connects trips has the right words in each section" with scena
     road East Mid -> B minutes 4 capacity 100 delay 0
     road Causeway Island -> B minutes 5 capacity 100 delay 0
     """
-  expected = """
-    Trips with no possible route
-                 Trips  Trips
-    From    To  before  after
-    Island  B        1      0
-
-    Totals (times in minutes)
-                                                 before                       after
-    Trips with a route                              100                         101
-    Trips with no route                               1                           0
-    Total travel time                   2,000.00 ± 0.01               805.00 ± 0.01
-    With ideal routing                  2,000.00 ± 0.01               805.00 ± 0.01
-    Lost to selfish routing  inconclusive (0.00 ± 0.01)  inconclusive (0.00 ± 0.01)
-
-    Each added road, with the rest of the proposal in place
-    West: BETTER
-      Total travel time falls by 1,200.00 ± 0.01 minutes (59.85%).
-    East: BETTER
-      Total travel time falls by 1,200.00 ± 0.01 minutes (59.85%).
-    Causeway: CONNECTS 1 trip that would have no route without it
-      For the 100 trips with a route either way:
-      The change of 0.00 ± 0.01 minutes is within the solver's error: inconclusive.
-    West + East: BETTER
-      Total travel time falls by 1,200.00 ± 0.01 minutes (59.85%).
-
-    Each added road alone, in today's town
-    West: INCONCLUSIVE
-      The change of 0.00 ± 0.01 minutes is within the solver's error: inconclusive.
-    East: INCONCLUSIVE
-      The change of 0.00 ± 0.01 minutes is within the solver's error: inconclusive.
-    Causeway: CONNECTS 1 trip that had no route
-      For the 100 trips with a route either way:
-      The change of 0.00 ± 0.01 minutes is within the solver's error: inconclusive.
-    West + East: BETTER
-      Total travel time falls by 1,200.00 ± 0.01 minutes (60.00%).
-
-    Verdict: CONNECTS 1 trip that had no route
-      For the 100 trips with a route either way:
-      Total travel time falls by 1,200.00 ± 0.01 minutes (60.00%).
-
-    """
-  expect_report(town, proposal, "--summary", expected)
+  report = report_on(town, proposal, "--summary")
+  expect verdicts_with_rest(report) == [
+    "West: BETTER",
+    "East: BETTER",
+    "Causeway: CONNECTS 1 trip that would have no route without it",
+    "West + East: BETTER",
+  ]
+  expect verdicts_alone(report) == [
+    "West: INCONCLUSIVE",
+    "East: INCONCLUSIVE",
+    "Causeway: CONNECTS 1 trip that had no route",
+    "West + East: BETTER",
+  ]
+  expect report == saved_report("connecting-road")
 }

@@ -1,6 +1,6 @@
 // Bans on through traffic and on U-turns.
 import server/scenarios
-import ../main { expect_report }
+import ../main { report_on, rows_under, saved_report, section }
 
 test "a ban on through traffic covers later roads, and spares trips that start or end there"
     with scenarios {
@@ -17,38 +17,14 @@ test "a ban on through traffic covers later roads, and spares trips that start o
     road New Estate -> B minutes 2 capacity 100 delay 0
     allow In onto New at Estate
     """
-  expected = """
-    Routes before the change
-    From    To      Trips  Minutes  Roads
-    A       B        50.0    10.00  Main
-    A       Estate   25.0     1.00  In
-    Estate  B        30.0     4.00  Out
-
-    Routes after the change
-    From    To      Trips  Minutes  Roads
-    A       B        50.0    10.00  Main
-    A       Estate   25.0     1.00  In
-    Estate  B        30.0     2.00  New
-
-    Every trip has a route.
-
-    Totals (times in minutes)
-                                                 before                       after
-    Trips with a route                              105                         105
-    Trips with no route                               0                           0
-    Total travel time                     645.00 ± 0.01               585.00 ± 0.01
-    With ideal routing                    645.00 ± 0.01               585.00 ± 0.01
-    Lost to selfish routing  inconclusive (0.00 ± 0.01)  inconclusive (0.00 ± 0.01)
-
-    Each added road, with the rest of the proposal in place
-    New: BETTER
-      Total travel time falls by 60.00 ± 0.01 minutes (9.30%).
-
-    Verdict: BETTER
-      Total travel time falls by 60.00 ± 0.01 minutes (9.30%).
-
-    """
-  expect_report(town, proposal, "--summary --routes", expected)
+  report = report_on(town, proposal, "--summary --routes")
+  expect rows_under(report, "Routes after") == [
+    "From To Trips Minutes Roads",
+    "A B 50.0 10.00 Main",
+    "A Estate 25.0 1.00 In",
+    "Estate B 30.0 2.00 New",
+  ]
+  expect report == saved_report("through-ban-and-later-road")
 }
 
 test "lifting a ban on through traffic keeps the other bans, and a new one can cut trips off"
@@ -72,39 +48,19 @@ test "lifting a ban on through traffic keeps the other bans, and a new one can c
     allow through at P
     ban through at Q
     """
-  expected = """
-    Routes before the change
-    From  To  Trips  Minutes  Roads
-    A     B    10.0     6.00  Slow
-    A     C    20.0     7.00  Slower
-    A     D    37.0     4.00  Four > Five
-    A     Q     5.0     2.00  Four
-
-    Routes after the change
-    From  To  Trips  Minutes  Roads
-    A     B    10.0     2.00  One > Two
-    A     C    20.0     7.00  Slower
-    A     Q     5.0     2.00  Four
-
-    Trips with no possible route
-               Trips  Trips
-    From  To  before  after
-    A     D        0     37
-
-    Totals (times in minutes)
-                                                 before                       after
-    Trips with a route                               72                          35
-    Trips with no route                               0                          37
-    Total travel time                     358.00 ± 0.01               170.00 ± 0.01
-    With ideal routing                    358.00 ± 0.01               170.00 ± 0.01
-    Lost to selfish routing  inconclusive (0.00 ± 0.01)  inconclusive (0.00 ± 0.01)
-
-    Verdict: CUTS OFF 37 trips that had a route
-      For the 35 trips with a route either way:
-      Total travel time falls by 40.00 ± 0.01 minutes (19.05%).
-
-    """
-  expect_report(town, proposal, "--summary --routes", expected)
+  report = report_on(town, proposal, "--summary --routes")
+  expect rows_under(report, "Routes after") == [
+    "From To Trips Minutes Roads",
+    "A B 10.0 2.00 One > Two",
+    "A C 20.0 7.00 Slower",
+    "A Q 5.0 2.00 Four",
+  ]
+  expect section(report, "Verdict") == [
+    "Verdict: CUTS OFF 37 trips that had a route",
+    "For the 35 trips with a route either way:",
+    "Total travel time falls by 40.00 ± 0.01 minutes (19.05%).",
+  ]
+  expect report == saved_report("through-ban-moved")
 }
 
 test "the last line that covers a U-turn decides" with scenarios {
@@ -124,28 +80,10 @@ test "the last line that covers a U-turn decides" with scenarios {
   proposal = """
     allow Mid onto Mid at Q
     """
-  expected = """
-    Routes before the change
-    From  To  Trips  Minutes  Roads
-    A     B    40.0     8.00  In > Far > Far > Out
-
-    Routes after the change
-    From  To  Trips  Minutes  Roads
-    A     B    40.0     6.00  In > Mid > Mid > Out
-
-    Every trip has a route.
-
-    Totals (times in minutes)
-                                                 before                       after
-    Trips with a route                               40                          40
-    Trips with no route                               0                           0
-    Total travel time                     320.00 ± 0.01               240.00 ± 0.01
-    With ideal routing                    320.00 ± 0.01               240.00 ± 0.01
-    Lost to selfish routing  inconclusive (0.00 ± 0.01)  inconclusive (0.00 ± 0.01)
-
-    Verdict: BETTER
-      Total travel time falls by 80.00 ± 0.01 minutes (25.00%).
-
-    """
-  expect_report(town, proposal, "--summary --routes", expected)
+  report = report_on(town, proposal, "--summary --routes")
+  expect rows_under(report, "Routes before")
+    == ["From To Trips Minutes Roads", "A B 40.0 8.00 In > Far > Far > Out"]
+  expect rows_under(report, "Routes after")
+    == ["From To Trips Minutes Roads", "A B 40.0 6.00 In > Mid > Mid > Out"]
+  expect report == saved_report("u-turns")
 }
