@@ -1,6 +1,6 @@
 // Bans on through traffic and on U-turns.
 import server/scenarios
-import ../main { report_on, rows_under, saved_report, section }
+import ../main { report_on, report_on_town, rows_under, saved_report, section }
 
 test "a ban on through traffic covers later roads, and spares trips that start or end there"
     with scenarios {
@@ -63,6 +63,51 @@ test "lifting a ban on through traffic keeps the other bans, and a new one can c
   expect report == saved_report("through-ban-moved")
 }
 
+test "a lifted ban on through traffic opens just the turns of a road that's judged alone"
+    with scenarios {
+  town = """
+    road In A -> Gate minutes 1 capacity 10 delay 0
+    road Out Gate -> B minutes 4 capacity 10 delay 0
+    road Lane Gate -> D minutes 1 capacity 10 delay 0
+    road Slow A -> B minutes 20 capacity 10 delay 0
+    road Long A -> D minutes 9 capacity 10 delay 0
+    trips A -> B 4
+    trips A -> D 2
+    ban through at Gate
+    """
+  proposal = """
+    road New Gate -> B minutes 2 capacity 10 delay 0
+    allow through at Gate
+    """
+  report = report_on(town, proposal, "--summary")
+  expect rows_under(report, "Each added road alone")
+    == ["New: BETTER", "Total travel time falls by 68.00 ± 0.01 minutes (69.39%)."]
+  expect report == saved_report("through-ban-lifted-alone")
+}
+
+test "a new ban on through traffic closes just the turns of a road that's judged alone"
+    with scenarios {
+  town = """
+    road In A -> Gate minutes 1 capacity 10 delay 0
+    road Out Gate -> B minutes 4 capacity 10 delay 0
+    road Lane Gate -> D minutes 1 capacity 10 delay 0
+    road Slow A -> B minutes 20 capacity 10 delay 0
+    road Long A -> D minutes 9 capacity 10 delay 0
+    trips A -> B 4
+    trips A -> D 2
+    """
+  proposal = """
+    road New Gate -> B minutes 2 capacity 10 delay 0
+    ban through at Gate
+    """
+  report = report_on(town, proposal, "--summary")
+  expect rows_under(report, "Each added road alone") == [
+    "New: INCONCLUSIVE",
+    "The change of 0.00 ± 0.01 minutes is within the solver's error: inconclusive.",
+  ]
+  expect report == saved_report("through-ban-added-alone")
+}
+
 test "the last line that covers a U-turn decides" with scenarios {
   town = """
     ban u-turns
@@ -86,4 +131,26 @@ test "the last line that covers a U-turn decides" with scenarios {
   expect rows_under(report, "Routes after")
     == ["From To Trips Minutes Roads", "A B 40.0 6.00 In > Mid > Mid > Out"]
   expect report == saved_report("u-turns")
+}
+
+test "bans, closures and junctions hold when the search runs backward from a center"
+    with scenarios {
+  var town = ""
+  for n in 1..=30 {
+    town.add("road R{n} P{n} <-> P{n - 1} minutes 1 capacity 10 delay 0\n")
+  }
+
+  town += """
+    road Ring P20 -> P0 minutes 25 capacity 10 delay 0
+    ban R21 onto R20 at P20
+    ban u-turns
+    junction P5 minutes 2 capacity 10 delay 0
+    close R30 from P30
+
+    """
+  for n in 1..=30 { town.add("trips P{n} -> P0 1\n") }
+  report = report_on_town(town, "--summary")
+  expect rows_under(report, "Trips with no possible") == ["From To Trips", "P30 P0 1"]
+  expect rows_under(report, "Totals").has("Total travel time 510.00 ± 0.01")
+  expect report == saved_report("trips-into-center")
 }

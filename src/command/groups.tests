@@ -110,3 +110,30 @@ test "a group that's judged alone keeps the proposal's bans onto it" with scenar
     == ["West + East: BETTER", "Total travel time falls by 15.00 ± 0.01 minutes (20.27%)."]
   expect report == saved_report("ban-onto-group")
 }
+
+test "a road that's built and left closed doesn't join two groups" with scenarios {
+  town = """
+    road Old A -> B minutes 10 capacity 10 delay 0
+    road Lane C -> D minutes 9 capacity 10 delay 0
+    trips A -> B 4
+    trips C -> D 2
+    """
+  proposal = """
+    road West A -> M minutes 2 capacity 10 delay 0
+    road Up C -> N minutes 1 capacity 10 delay 0
+    road Tie M -> N minutes 1 capacity 10 delay 0
+    road East M -> B minutes 3 capacity 10 delay 0
+    road Down N -> D minutes 5 capacity 10 delay 0
+    close Tie
+    """
+  report = report_on(town, proposal, "--summary")
+  expect verdicts_with_rest(report) == [
+    "West: BETTER",
+    "Up: BETTER",
+    "East: BETTER",
+    "Down: BETTER",
+    "West + East: BETTER",
+    "Up + Down: BETTER",
+  ]
+  expect report == saved_report("closed-road-between-groups")
+}

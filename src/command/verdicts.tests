@@ -1,6 +1,8 @@
 // The verdict on a whole proposal.
 import server/scenarios
-import ../main { expect_ending }
+import ../main {
+  expect_ending, report_on, saved_report, section, verdicts_alone, verdicts_with_rest,
+}
 import ../samples { braess, shortcut }
 
 test "a change that saves time is BETTER" with scenarios {
@@ -56,4 +58,30 @@ test "a change that connects trips, and slows the others, is WORSE for the rest"
     "For the 4,000 trips with a route either way:",
     "Total travel time rises by 60,000.00 ± 0.11 minutes (23.08%).",
   ])
+}
+
+test "a road can connect trips in a proposal that cuts others off" with scenarios {
+  town = """
+    road High Mill -> Quay minutes 5 capacity 10 delay 0
+    road Ford Mill -> Isle minutes 2 capacity 10 delay 0
+    trips Mill -> Quay 4
+    trips Mill -> Isle 1
+    trips Farm -> Quay 3
+    """
+  proposal = """
+    road Track Farm -> Mill minutes 1 capacity 10 delay 0
+    close Ford
+    change High minutes 4
+    """
+  report = report_on(town, proposal, "--summary")
+  expect verdicts_with_rest(report)
+    == ["Track: CONNECTS 3 trips that would have no route without it"]
+  expect verdicts_alone(report) == ["Track: CONNECTS 3 trips that had no route"]
+  expect section(report, "Verdict") == [
+    "Verdict: CUTS OFF 1 trip that had a route",
+    "It connects 3 trips that had none.",
+    "For the 4 trips with a route either way:",
+    "Total travel time falls by 4.00 ± 0.01 minutes (20.00%).",
+  ]
+  expect report == saved_report("connects-and-cuts-off")
 }

@@ -112,6 +112,21 @@ test "a rise that's within the error is counted as inconclusive" with scenarios 
   })
 }
 
+test "a rise is inconclusive if the rounds run out before it's sure" with scenarios {
+  town = """
+    road One A -> B minutes 10 capacity 10 delay 10 power 1
+    road Two A -> B minutes 12 capacity 10 delay 10 power 1
+    trips A -> B 10
+    """
+  proposal = """
+    change One minutes 11
+    """
+  report = report_on(town, proposal, "--summary --worse 1 --max-rounds 0")
+  expect section(report, "No journey")
+    == ["No journey was found to be worse.", "Inconclusive rises: 1 journey, 10 trips."]
+  expect report == saved_report("worse-unsettled")
+}
+
 test "--worse needs a proposal, and a whole number from 1" with scenarios {
   town = "road High Mill -> Market minutes 5 capacity 10 delay 0\ntrips Mill -> Market 4\n"
   with_proposal(town, "change High minutes 3\n", () => {
