@@ -7,8 +7,9 @@ import ./estimate { Estimate }
 import ./loose_end
 import ./network { LinkId, Network, PlaceId, SiteId }
 import ./outcome { Outcome }
+import ./scenario { Scenario }
 import ./setback { Setback }
-import ./study { Addition, Scenario, Study }
+import ./study { Addition, Study }
 
 pub data Detail {
   has_tables: Bool = true,  // every road, junction and journey
