@@ -9,7 +9,7 @@ import ./network { LinkId, Network, PlaceId, SiteId }
 import ./outcome { Outcome }
 import ./scenario { Scenario }
 import ./setback { Setback }
-import ./study { Addition, Study }
+import ./study { JudgedRoads, Study }
 
 pub data Detail {
   has_tables: Bool = true,  // every road, junction and journey
@@ -65,12 +65,12 @@ fn findings(results: Study, has_tables: Bool, has_routes: Bool) -> List<Text> {
   sections += [stranded_trips(scenarios), totals(scenarios)]
   if spelling_warning(scenarios) is some(text) { sections.push(text) }
   if warning(results) is some(text) { sections.push(text) }
-  if not results.additions.is_empty() {
-    sections.push(additions(results.additions, :rest_of_proposal))
+  if not results.judged_with_rest.is_empty() {
+    sections.push(added_roads(results.judged_with_rest, :rest_of_proposal))
   }
 
-  if not results.additions_alone.is_empty() {
-    sections.push(additions(results.additions_alone, :today))
+  if not results.judged_alone.is_empty() {
+    sections.push(added_roads(results.judged_alone, :today))
   }
 
   sections
@@ -305,9 +305,9 @@ fn warning(results: Study) -> Text? {
     scenario.selfish.solution.is_settled and scenario.ideal.solution.is_settled
   }
 
-  spec are_additions_settled = (every addition in results.additions { addition.is_settled })
-    and every addition in results.additions_alone { addition.is_settled }
-  claim (result is none) == (are_scenarios_settled and are_additions_settled)
+  spec are_roads_settled = (every judged in results.judged_with_rest { judged.is_settled })
+    and every judged in results.judged_alone { judged.is_settled }
+  claim (result is none) == (are_scenarios_settled and are_roads_settled)
 
   var unsettled = List<Text>()
   for at, scenario in results.scenarios {
@@ -316,12 +316,12 @@ fn warning(results: Study) -> Text? {
     if not scenario.ideal.solution.is_settled { unsettled.push("ideal routing{stage}") }
   }
 
-  for addition in results.additions {
-    if not addition.is_settled { unsettled.push("traffic without {addition.name()}") }
+  for judged in results.judged_with_rest {
+    if not judged.is_settled { unsettled.push("traffic without {judged.name()}") }
   }
 
-  for addition in results.additions_alone {
-    if not addition.is_settled { unsettled.push("traffic with {addition.name()} alone") }
+  for judged in results.judged_alone {
+    if not judged.is_settled { unsettled.push("traffic with {judged.name()} alone") }
   }
 
   if unsettled.is_empty() { return none }
@@ -332,14 +332,13 @@ fn warning(results: Study) -> Text? {
 // What a change is compared with.
 type Baseline = today | rest_of_proposal
 
-fn additions(added: [Addition], baseline: Baseline) -> Text {
+fn added_roads(added: [JudgedRoads], baseline: Baseline) -> Text {
   title = match baseline {
     :today => "Each added road alone, in today's town"
     :rest_of_proposal => "Each added road, with the rest of the proposal in place"
   }
 
-  "{title}\n"
-    + added.map(addition => "{addition.name()}: {judgment(addition.effect, baseline)}").join("")
+  "{title}\n" + added.map(judged => "{judged.name()}: {judgment(judged.effect, baseline)}").join("")
 }
 
 fn headline(effect: Effect, baseline: Baseline) -> Text {

@@ -3,16 +3,16 @@ import ./effect { Verdict }
 import ./samples { braess, shortcut, study_of }
 
 fn verdicts(text: Str, proposal: Str) -> List<(Text, Verdict)> {
-  study_of(text, proposal).additions.map(addition => (addition.name(), addition.effect.verdict()))
+  study_of(text, proposal).judged_with_rest.map(judged => (judged.name(), judged.effect.verdict()))
 }
 
-test "a road that's reopened, or opened the other way, is an addition" {
+test "a road that's reopened, or opened the other way, is judged as added" {
   two_way = shortcut.replace("->", "<->")
   closure = each("close Shortcut", "close Shortcut from North")
   expect verdicts(braess + two_way + closure, "open Shortcut") == [("Shortcut", :worse)]
 }
 
-test "a road that was open already, or that ends up closed, isn't an addition" {
+test "a road that was open already, or that ends up closed, isn't judged as added" {
   expect verdicts(braess, "close NorthRing\nopen NorthRing\nchange SouthRing capacity 5") == []
   expect verdicts(braess, shortcut + "close Shortcut") == []
 }
@@ -50,8 +50,8 @@ test "a road that's judged alone gets no help from a closed road or a banned tur
     ("", "ban Middle onto Last at C", Verdict.better),
   )
   proposal = "road First A -> B minutes 1 capacity 9\n{change}"
-  alone = study_of(text + obstacle, proposal).additions_alone
-  expect alone.any(addition => addition.name() == "First" and addition.effect.verdict() == verdict)
+  alone = study_of(text + obstacle, proposal).judged_alone
+  expect alone.any(judged => judged.name() == "First" and judged.effect.verdict() == verdict)
 }
 
 test "a road is the whole proposal just if all other settings end as they are today" (seed: u32) {
@@ -73,5 +73,5 @@ test "a road is the whole proposal just if all other settings end as they are to
     if rng.chance(0.8) { proposal.add("change {stretch} {setting}\n") } else { is_undone = false }
   }
 
-  expect study_of(text, proposal).additions_alone.is_empty() == is_undone
+  expect study_of(text, proposal).judged_alone.is_empty() == is_undone
 }

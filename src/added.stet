@@ -1,0 +1,186 @@
+// Finds the roads that a proposal builds or reopens, and builds the two networks that each is
+// judged in. `roads` is always one such road or one group of them, since a group is judged as a
+// road is.
+import ./curve { Curve }
+import ./group
+import ./network { Link, LinkId, Network, PlaceId }
+import ./through { ThroughBans }
+
+// Whether this link is part of one of the roads, and is open only after the change.
+spec fn is_added(before: Network, after: Network, roads: [Text], link: Int) -> Bool {
+  after.is_open(link) and not before.is_open(link) and roads.has(after.links[link].road)
+}
+
+spec fn are_added_roads(roads: [Text], before: Network, after: Network) -> Bool {
+  (every road: Text {
+    roads.has(road) == any link in 0..after.links.size { is_added(before, after, [road], link) }
+  }) and every at, road in roads { not roads[..at].has(road) }
+}
+
+fn added_roads(before: Network, after: Network) -> List<Text> {
+  claim are_added_roads(result, before, after)
+
+  var roads = List<Text>()
+  for id, link in after.links {
+    if link.is_open and not was_open(before, id) { roads.push_unique(link.road) }
+  }
+
+  roads
+}
+
+// Returns each added road by itself, and then each group. One part of a bypass does nothing alone.
+pub fn roads_and_groups(before: Network, after: Network) -> List<List<Text>> {
+  spec groups = group.find_all(before, after, added_roads(before, after))
+  claim result.size == added_roads(before, after).size + groups.size
+  claim every at, road in added_roads(before, after) { result[at] is [only] and only == road }
+  claim result[result.size - groups.size..] == groups
+
+  roads = added_roads(before, after)
+  roads.map(road => List.filled(1, road)) + group.find_all(before, after, roads)
+}
+
+// Returns the changed network, except that the roads are no more open than they were before.
+pub fn without_roads(before: Network, after: Network, roads: [Text]) -> Network {
+  claim result.places == after.places and result.links.size == after.links.size
+  claim every id, link in after.links {
+    identical(result.links[id], Link {
+      ..link,
+      is_open: link.is_open and not is_added(before, after, roads, id),
+    })
+  }
+
+  claim identical(result.junctions, after.junctions)
+  claim identical(result.through_bans, after.through_bans)
+
+  var network = copy after
+  for id, link in after.links {
+    if roads.has(link.road) and not was_open(before, id) { network.set_open(id, false) }
+  }
+
+  network
+}
+
+// Returns today's network, plus the directions of these roads that the change opens and the
+// junctions at their ends. The change's other new links keep their ids, but are closed.
+pub fn with_roads_alone(before: Network, after: Network, roads: [Text]) -> Network {
+  require before.links.size <= after.links.size
+  require before.through_bans.added_links.is_empty(), after.through_bans.added_links.is_empty()
+  claim result.places == after.places and result.links.size == after.links.size
+  claim every id, link in result.links {
+    link.from == after.links[id].from and link.to == after.links[id].to
+  }
+
+  // No other link is opened, and none is closed.
+  claim every id, link in result.links {
+    link.is_open == (before.is_open(id) or is_added(before, after, roads, id))
+  }
+
+  // The added links have the proposal's settings, and the rest have today's.
+  claim every id, link in result.links {
+    if is_added(before, after, roads, id) {
+      identical(link.curve, after.links[id].curve)
+    } else if before.is_open(id) {
+      identical(link.curve, before.links[id].curve)
+    }
+  }
+
+  // Turns onto and off the added links are banned as in the proposal, and the rest as today.
+  claim every id, link in result.links {
+    every next in 0..result.links.size {
+      if is_added(before, after, roads, id) or is_added(before, after, roads, next) {
+        link.banned_next.has(next) == after.links[id].banned_next.has(next)
+      } else if before.is_open(id) and before.is_open(next) {
+        link.banned_next.has(next) == before.links[id].banned_next.has(next)
+      }
+    }
+  }
+
+  // The same goes for through traffic.
+  claim every id, link in result.links {
+    every next in 0..result.links.size {
+      if is_added(before, after, roads, id) or is_added(before, after, roads, next) {
+        result.through_bans.cover(id, next, link.to) == after.through_bans.cover(id, next, link.to)
+      } else if before.is_open(id) and before.is_open(next) {
+        result.through_bans.cover(id, next, link.to) == before.through_bans.cover(id, next, link.to)
+      }
+    }
+  }
+
+  claim are_junctions_alone(result.junctions, before, after, roads)
+
+  var network = copy after
+  network.junctions = junctions_alone(before, after, roads)
+  network.through_bans = ThroughBans {
+    places: before.through_bans.places,
+    places_for_added: after.through_bans.places,
+  }
+
+  for id, link in after.links {
+    invariant every other in 0..after.links.size {
+      network.through_bans.added_links.has(other)
+        == (other < id and not stays_as_today(before, after, roads, other))
+    }
+
+    if not stays_as_today(before, after, roads, id) {
+      network.through_bans.added_links.add(id)
+      network.set_open(id, link.is_open and roads.has(link.road))
+      continue
+    }
+
+    earlier = before.links[id]
+    network.set_open(id, earlier.is_open)
+    network.set_curve(id, earlier.curve)
+    network.set_bans(
+      id,
+      earlier.banned_next.filter(next => stays_as_today(before, after, roads, next))
+        + link.banned_next.filter(next => not stays_as_today(before, after, roads, next)),
+    )
+  }
+
+  network
+}
+
+// The roads' ends have the proposal's junctions, and the other places have today's.
+spec fn are_junctions_alone(
+  junctions: Map<PlaceId, Curve>,
+  before: Network,
+  after: Network,
+  roads: [Text],
+) -> Bool {
+  every place: PlaceId {
+    is_proposed = after.junctions.has(place) and is_end(after.links, roads, place)
+    identical(
+      junctions.get(place),
+      if is_proposed { after.junctions.get(place) } else { before.junctions.get(place) },
+    )
+  }
+}
+
+spec fn is_end(links: [Link], roads: [Text], place: PlaceId) -> Bool {
+  any link in links {
+    roads.has(link.road) and (link.from == place or link.to == place)
+  }
+}
+
+fn junctions_alone(before: Network, after: Network, roads: [Text]) -> Map<PlaceId, Curve> {
+  claim are_junctions_alone(result, before, after, roads)
+
+  var junctions = copy before.junctions
+  for link in after.links {
+    if not roads.has(link.road) { continue }
+    if after.junctions.get(link.from) is some(curve) { junctions[link.from] = curve }
+    if after.junctions.get(link.to) is some(curve) { junctions[link.to] = curve }
+  }
+
+  junctions
+}
+
+// Whether the link exists today, and isn't a direction of these roads that the change reopens.
+fn stays_as_today(before: Network, after: Network, roads: [Text], link: LinkId) -> Bool {
+  earlier = before.links.get(link) else return false
+  earlier.is_open or not after.links[link].is_open or not roads.has(after.links[link].road)
+}
+
+fn was_open(before: Network, link: LinkId) -> Bool {
+  link < before.links.size and before.links[link].is_open
+}
