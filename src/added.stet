@@ -1,6 +1,5 @@
 // Finds the roads that a proposal builds or reopens, and builds the two networks that each is
-// judged in. `roads` is always one such road or one group of them, since a group is judged as a
-// road is.
+// judged in. A group is judged as one road is, so `roads` here is either one road or one group.
 import ./curve { Curve }
 import ./group
 import ./network { Link, LinkId, Network, PlaceId }
@@ -17,12 +16,28 @@ spec fn are_added_roads(roads: [Text], before: Network, after: Network) -> Bool 
   }) and every at, road in roads { not roads[..at].has(road) }
 }
 
+// Whether the change builds this link or reopens it, and leaves it open.
+fn opens(before: Network, after: Network, link: LinkId) -> Bool {
+  after.links[link].is_open and not (before.links.get(link)?.is_open else false)
+}
+
+fn added_links(before: Network, after: Network, roads: [Text]) -> Set<LinkId> {
+  claim every link: LinkId { result.has(link) == is_added(before, after, roads, link) }
+
+  var links = Set<LinkId>()
+  for id, link in after.links {
+    if opens(before, after, id) and roads.has(link.road) { links.add(id) }
+  }
+
+  links
+}
+
 fn added_roads(before: Network, after: Network) -> List<Text> {
   claim are_added_roads(result, before, after)
 
   var roads = List<Text>()
   for id, link in after.links {
-    if link.is_open and not was_open(before, id) { roads.push_unique(link.road) }
+    if opens(before, after, id) { roads.push_unique(link.road) }
   }
 
   roads
@@ -53,10 +68,7 @@ pub fn without_roads(before: Network, after: Network, roads: [Text]) -> Network 
   claim identical(result.through_bans, after.through_bans)
 
   var network = copy after
-  for id, link in after.links {
-    if roads.has(link.road) and not was_open(before, id) { network.set_open(id, false) }
-  }
-
+  for link in added_links(before, after, roads) { network.set_open(link, false) }
   network
 }
 
@@ -108,22 +120,23 @@ pub fn with_roads_alone(before: Network, after: Network, roads: [Text]) -> Netwo
 
   claim are_junctions_alone(result.junctions, before, after, roads)
 
+  // A new link that stays closed has no bans of today's to go by, so it keeps the proposal's too.
+  // That way it doesn't keep one road from being the whole proposal.
+  added = added_links(before, after, roads)
+  var as_proposed = copy added
+  for id in before.links.size..after.links.size { as_proposed.add(id) }
+
   var network = copy after
   network.junctions = junctions_alone(before, after, roads)
   network.through_bans = ThroughBans {
     places: before.through_bans.places,
+    added_links: as_proposed,
     places_for_added: after.through_bans.places,
   }
 
   for id, link in after.links {
-    invariant every other in 0..after.links.size {
-      network.through_bans.added_links.has(other)
-        == (other < id and not stays_as_today(before, after, roads, other))
-    }
-
-    if not stays_as_today(before, after, roads, id) {
-      network.through_bans.added_links.add(id)
-      network.set_open(id, link.is_open and roads.has(link.road))
+    if as_proposed.has(id) {
+      network.set_open(id, added.has(id))
       continue
     }
 
@@ -132,8 +145,8 @@ pub fn with_roads_alone(before: Network, after: Network, roads: [Text]) -> Netwo
     network.set_curve(id, earlier.curve)
     network.set_bans(
       id,
-      earlier.banned_next.filter(next => stays_as_today(before, after, roads, next))
-        + link.banned_next.filter(next => not stays_as_today(before, after, roads, next)),
+      earlier.banned_next.filter(next => not as_proposed.has(next))
+        + link.banned_next.filter(next => as_proposed.has(next)),
     )
   }
 
@@ -148,17 +161,11 @@ spec fn are_junctions_alone(
   roads: [Text],
 ) -> Bool {
   every place: PlaceId {
-    is_proposed = after.junctions.has(place) and is_end(after.links, roads, place)
+    is_proposed = after.junctions.has(place) and any road in roads { after.ends_at(road, place) }
     identical(
       junctions.get(place),
       if is_proposed { after.junctions.get(place) } else { before.junctions.get(place) },
     )
-  }
-}
-
-spec fn is_end(links: [Link], roads: [Text], place: PlaceId) -> Bool {
-  any link in links {
-    roads.has(link.road) and (link.from == place or link.to == place)
   }
 }
 
@@ -173,14 +180,4 @@ fn junctions_alone(before: Network, after: Network, roads: [Text]) -> Map<PlaceI
   }
 
   junctions
-}
-
-// Whether the link exists today, and isn't a direction of these roads that the change reopens.
-fn stays_as_today(before: Network, after: Network, roads: [Text], link: LinkId) -> Bool {
-  earlier = before.links.get(link) else return false
-  earlier.is_open or not after.links[link].is_open or not roads.has(after.links[link].road)
-}
-
-fn was_open(before: Network, link: LinkId) -> Bool {
-  link < before.links.size and before.links[link].is_open
 }

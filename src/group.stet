@@ -36,15 +36,7 @@ pub fn find_all(today: Network, proposed: Network, roads: [Text]) -> List<List<T
 // Whether both roads end at a place that no open road touches today.
 spec fn meet(today: Network, proposed: Network, road: Text, other: Text) -> Bool {
   any place: PlaceId {
-    ends_at(proposed, road, place)
-      and ends_at(proposed, other, place)
-      and not is_served(today, place)
-  }
-}
-
-spec fn ends_at(network: Network, road: Text, place: PlaceId) -> Bool {
-  any link in network.links {
-    link.road == road and (link.from == place or link.to == place)
+    proposed.ends_at(road, place) and proposed.ends_at(other, place) and not is_served(today, place)
   }
 }
 
@@ -65,7 +57,7 @@ fn served_places(network: Network) -> Set<PlaceId> {
 
 fn unserved_ends(proposed: Network, served: Set<PlaceId>, road: Text) -> List<PlaceId> {
   claim every place: PlaceId {
-    result.has(place) == (ends_at(proposed, road, place) and not served.has(place))
+    result.has(place) == (proposed.ends_at(road, place) and not served.has(place))
   }
 
   var ends = List<PlaceId>()

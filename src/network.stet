@@ -247,6 +247,13 @@ pub spec fn Network.is_open(self, link: Int) -> Bool {
   0 <= link < @links.size and @links[link].is_open
 }
 
+// Whether the road has this place at either end, open or closed.
+pub spec fn Network.ends_at(self, road: Text, place: PlaceId) -> Bool {
+  any link in @links {
+    link.road == road and (link.from == place or link.to == place)
+  }
+}
+
 // Whether a driver on `link` may go on to `next`: both are open, they meet, the turn isn't banned,
 // and the place isn't closed to through traffic.
 pub spec fn Network.may_turn(self, link: Int, next: Int) -> Bool {
