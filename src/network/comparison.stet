@@ -1,0 +1,44 @@
+// Compares two networks that number their places and links alike, as a town and its proposal do.
+part of network
+
+// It doesn't matter how a turn came to be banned, or whether the usual delay is written out.
+pub fn Network.has_same_links(self, other: Network) -> Bool {
+  claim result
+    == (@links.size == other.links.size and every id, link in @links {
+      twin = other.links[id]
+      (link.road, link.from, link.to) == (twin.road, twin.from, twin.to)
+        and link.curve.has_same_settings(twin.curve)
+        and link.is_open == twin.is_open
+        and every next in @places[link.to].exits { @bans(id, next) == other.bans(id, next) }
+    })
+
+  if @links.size != other.links.size { return false }
+  for id, link in @links {
+    twin = other.links[id]
+    if (Link { ..link, curve: twin.curve, banned_next: twin.banned_next }) != twin { return false }
+    if not link.curve.has_same_settings(twin.curve) { return false }
+
+    // Trying every turn is slow where many roads meet.
+    has_through_ban = @through_bans.may_cover(link.to) or other.through_bans.may_cover(link.to)
+    if link.banned_next == twin.banned_next and not has_through_ban { continue }
+    if @places[link.to].exits.any(next => @bans(id, next) != other.bans(id, next)) { return false }
+  }
+
+  true
+}
+
+pub fn Network.has_same_junctions(self, other: Network) -> Bool {
+  other.junctions.all((place, _) => @junctions.has(place)) and @junctions.all((place, curve) => {
+    other.junctions.get(place) is some(twin) and curve.has_same_settings(twin)
+  })
+}
+
+pub spec fn Network.has_places_of(self, earlier: Network) -> Bool {
+  every id, place in earlier.places { @is_named(id, place.name) }
+}
+
+pub spec fn Network.has_links_of(self, earlier: Network) -> Bool {
+  earlier.links.size <= @links.size and every id, link in earlier.links {
+    @links[id].road == link.road and @links[id].from == link.from and @links[id].to == link.to
+  }
+}
