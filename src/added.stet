@@ -3,7 +3,7 @@
 import ./curve { Curve }
 import ./group
 import ./network { Link, LinkId, Network, PlaceId }
-import ./through { ThroughBans }
+import ./through { ThroughBan }
 
 // Whether this link is part of one of the roads, and is open only after the change.
 spec fn is_added(before: Network, after: Network, roads: [Text], link: Int) -> Bool {
@@ -76,7 +76,6 @@ pub fn without_roads(before: Network, after: Network, roads: [Text]) -> Network 
 // junctions at their ends. The change's other new links keep their ids, but are closed.
 pub fn with_roads_alone(before: Network, after: Network, roads: [Text]) -> Network {
   require before.links.size <= after.links.size
-  require before.through_bans.added_links.is_empty(), after.through_bans.added_links.is_empty()
   claim result.places == after.places and result.links.size == after.links.size
   claim every id, link in result.links {
     link.from == after.links[id].from and link.to == after.links[id].to
@@ -111,9 +110,9 @@ pub fn with_roads_alone(before: Network, after: Network, roads: [Text]) -> Netwo
   claim every id, link in result.links {
     every next in 0..result.links.size {
       if is_added(before, after, roads, id) or is_added(before, after, roads, next) {
-        result.through_bans.cover(id, next, link.to) == after.through_bans.cover(id, next, link.to)
+        result.bans_through(id, next) == after.through_bans.has(link.to)
       } else if before.is_open(id) and before.is_open(next) {
-        result.through_bans.cover(id, next, link.to) == before.through_bans.cover(id, next, link.to)
+        result.bans_through(id, next) == before.through_bans.has(link.to)
       }
     }
   }
@@ -128,12 +127,7 @@ pub fn with_roads_alone(before: Network, after: Network, roads: [Text]) -> Netwo
 
   var network = copy after
   network.junctions = junctions_alone(before, after, roads)
-  network.through_bans = ThroughBans {
-    places: before.through_bans.places,
-    added_links: as_proposed,
-    places_for_added: after.through_bans.places,
-  }
-
+  network.through_bans = through_bans_alone(before, after, Frozen.of(as_proposed))
   for id, link in after.links {
     if as_proposed.has(id) {
       network.set_open(id, added.has(id))
@@ -151,6 +145,22 @@ pub fn with_roads_alone(before: Network, after: Network, roads: [Text]) -> Netwo
   }
 
   network
+}
+
+// Turns onto and off these links go by the places that the proposal closes to through traffic, and
+// the rest go by those that are closed today.
+fn through_bans_alone(
+  before: Network,
+  after: Network,
+  links: Frozen<Set<LinkId>>,
+) -> Map<PlaceId, ThroughBan> {
+  var bans = Map<PlaceId, ThroughBan>()
+  for place, _ in before.through_bans { bans[place] = :turns_without(links) }
+  for place, _ in after.through_bans {
+    bans[place] = if before.through_bans.has(place) { :every_turn } else { :turns_with(links) }
+  }
+
+  bans
 }
 
 // The roads' ends have the proposal's junctions, and the other places have today's.

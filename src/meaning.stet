@@ -92,8 +92,9 @@ pub spec fn has_bans_of(lines: [Statement], network: Network) -> Bool {
 }
 
 pub spec fn has_through_bans_of(lines: [Statement], network: Network) -> Bool {
-  network.through_bans.added_links.is_empty() and every id, place in network.places {
-    network.through_bans.places.has(id) == is_through_banned(lines, place.name)
+  every id, place in network.places {
+    ban = network.through_bans.get(id)
+    if is_through_banned(lines, place.name) { ban is some(:every_turn) } else { ban is none }
   }
 }
 

@@ -1,7 +1,7 @@
 // The road network, and what makes a route legal on it. The parts in network/ number its sites,
 // specify a route's cost, mirror a network, and compare two.
 import ./curve { Curve }
-import ./through { ThroughBans }
+import ./through { ThroughBan }
 
 part network/sites, network/route_cost, network/mirror, network/comparison
 
@@ -27,7 +27,7 @@ pub type Network {
   pub readonly places: List<Place>,
   pub readonly links: List<Link>,
   pub junctions: Map<PlaceId, Curve> = Map(),  // Other places are free to pass.
-  pub through_bans: ThroughBans = ThroughBans {},
+  pub through_bans: Map<PlaceId, ThroughBan> = Map(),
 }
   // A place's exits are exactly the links that start there.
   claim every id, link in @links {
@@ -82,7 +82,14 @@ pub fn Network.set_bans(edit self, link: LinkId, take banned_next: List<LinkId>)
 pub fn Network.bans(self, link: LinkId, next: LinkId) -> Bool {
   require link < @links.size
 
-  @links[link].banned_next.has(next) or @through_bans.cover(link, next, at: @links[link].to)
+  @links[link].banned_next.has(next) or @bans_through(link, next)
+}
+
+// Whether a ban on through traffic covers that turn.
+pub fn Network.bans_through(self, link: LinkId, next: LinkId) -> Bool {
+  require link < @links.size
+
+  @through_bans.get(@links[link].to) is some(ban) and ban.covers(link, next)
 }
 
 pub spec fn Network.is_named(self, place: Int, name: Str) -> Bool {
@@ -109,7 +116,7 @@ pub spec fn Network.may_turn(self, link: Int, next: Int) -> Bool {
     and @is_open(next)
     and @links[link].to == @links[next].from
     and not @links[link].banned_next.has(next)
-    and not @through_bans.cover(link, next, at: @links[link].to)
+    and not @bans_through(link, next)
 }
 
 // Whether these links lead from one place to the other, with no closed road and no banned turn. A

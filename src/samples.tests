@@ -16,7 +16,7 @@ pub fn random_network(edit rng: random.Rng, scale: Scale = :small) -> Network {
   var network = random_roads(edit rng, scale)
   place_count = network.places.size
   if rng.chance(0.3) {
-    for _ in 0..=place_count / 10 { network.through_bans.places.add(rng.below(place_count)) }
+    for _ in 0..=place_count / 10 { network.through_bans[rng.below(place_count)] = :every_turn }
   }
 
   if rng.chance(0.5) {
@@ -147,7 +147,7 @@ pub fn is_legal(network: Network, from: PlaceId, to: PlaceId, route: [LinkId]) -
     link = network.links[id]
     if link.from != place or not link.is_open { return false }
     if step > 0 and network.links[route[step - 1]].banned_next.has(id) { return false }
-    if step > 0 and network.through_bans.places.has(place) { return false }
+    if step > 0 and network.through_bans.has(place) { return false }
     place = link.to
   }
 
@@ -186,7 +186,7 @@ pub fn least_cost(network: Network, costs: [F64], from: PlaceId, to: PlaceId) ->
     for id, link in network.links {
       if not link.is_open { continue }
       if link.from == from { best[id] = costs[id] }
-      if network.through_bans.places.has(link.from) { continue }
+      if network.through_bans.has(link.from) { continue }
       pass = junction_site(network, link.from).map(site => costs[site]) else 0
       for previous_id, previous in network.links {
         if previous.to == link.from and not previous.banned_next.has(id) {

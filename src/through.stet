@@ -1,26 +1,17 @@
-// The places that are closed to through traffic. That's kept apart from the bans on single turns,
-// which apply again once it's lifted.
-import ./network { LinkId, PlaceId }
+// A ban on passing through one place. It's kept apart from the bans on single turns, which apply
+// again once it's lifted, and it doesn't list its turns, since thousands of roads may meet there.
+import ./network { LinkId }
 
-pub data ThroughBans {
-  places: Set<PlaceId> = Set(),
+pub type ThroughBan =
+  | every_turn
+  | turns_with(Frozen<Set<LinkId>>)     // just those onto or off one of these links
+  | turns_without(Frozen<Set<LinkId>>)  // all but those
 
-  // When a road is judged alone, turns onto and off its added links go by the proposal's places.
-  added_links: Set<LinkId> = Set(),
-  places_for_added: Set<PlaceId> = Set(),
-}
-
-// Whether they ban the turn from one link onto the next, which meet at this place.
-pub fn ThroughBans.cover(self, link: LinkId, next: LinkId, at: PlaceId) -> Bool {
-  claim if @added_links.is_empty() { result == @places.has(at) }
-
-  if @added_links.has(link) or @added_links.has(next) {
-    @places_for_added.has(at)
-  } else {
-    @places.has(at)
+// Whether it bans the turn from one link onto the next, which meet at its place.
+pub fn ThroughBan.covers(self, link: LinkId, next: LinkId) -> Bool {
+  match self {
+    :every_turn => true
+    :turns_with(links) => links.has(link) or links.has(next)
+    :turns_without(links) => not links.has(link) and not links.has(next)
   }
-}
-
-pub fn ThroughBans.may_cover(self, at: PlaceId) -> Bool {
-  @places.has(at) or @places_for_added.has(at)
 }

@@ -38,7 +38,7 @@ pub type Town {
     pair.0 < @network.places.size and pair.1 < @network.places.size and count > 0
   }
 
-  claim every place in @network.through_bans.places { place < @network.places.size }
+  claim every place, _ in @network.through_bans { place < @network.places.size }
   claim every place, _ in @network.junctions { place < @network.places.size }
 
   // A name finds the one place that has it, or all the links of the road that has it.
@@ -305,8 +305,8 @@ fn Town.set_through(edit self, at: Text, is_banned: Bool) {
   claim if succeeds { @is_described_by(@lines + [:through(at, is_banned)]) }
 
   place = @road_end_named(at)
-  edit places = @network.through_bans.places
-  if is_banned { places.add(place) } else { places.swap_remove(place) }
+  edit bans = @network.through_bans
+  if is_banned { bans[place] = :every_turn } else { _ = bans.swap_remove(place) }
 }
 
 fn Town.set_u_turns(edit self, at: Text?, is_banned: Bool) {

@@ -19,8 +19,9 @@ pub fn Network.has_same_links(self, other: Network) -> Bool {
     if not link.curve.has_same_settings(twin.curve) { return false }
 
     // Trying every turn is slow where many roads meet.
-    has_through_ban = @through_bans.may_cover(link.to) or other.through_bans.may_cover(link.to)
-    if link.banned_next == twin.banned_next and not has_through_ban { continue }
+    is_written_alike = link.banned_next == twin.banned_next
+      and @through_bans.get(link.to) == other.through_bans.get(link.to)
+    if is_written_alike { continue }
     if @places[link.to].exits.any(next => @bans(id, next) != other.bans(id, next)) { return false }
   }
 
