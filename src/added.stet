@@ -54,6 +54,18 @@ pub fn roads_and_groups(before: Network, after: Network) -> List<List<Text>> {
   roads.map(road => List.filled(1, road)) + group.find_all(before, after, roads)
 }
 
+// Whether the change does nothing but add these roads.
+pub fn are_whole_proposal(before: Network, after: Network, roads: [Text]) -> Bool {
+  claim result
+    == (before.has_same_junctions(after)
+      and with_roads_alone(before, after, roads).has_same_links(after)
+      and with_roads_alone(before, after, roads).has_same_bans(after))
+
+  if not before.has_same_junctions(after) { return false }
+  alone = with_roads_alone(before, after, roads)
+  alone.has_same_links(after) and alone.has_same_bans(after)
+}
+
 // Returns the changed network, except that the roads are no more open than they were before.
 pub fn without_roads(before: Network, after: Network, roads: [Text]) -> Network {
   claim result.places == after.places and result.links.size == after.links.size

@@ -1,7 +1,7 @@
 // Solves a town before and after a proposed change, and judges the change and each road that it
 // adds.
 import parallel
-import ./added { roads_and_groups, with_roads_alone, without_roads }
+import ./added { are_whole_proposal, roads_and_groups, with_roads_alone, without_roads }
 import ./effect { Effect }
 import ./network { Network }
 import ./outcome { Outcome }
@@ -56,9 +56,7 @@ pub fn run(today: Network, proposed: Network?, demands: [Demand], limits: Limits
 
   // Each is also judged alone, in the same order, unless one of them is the whole proposal.
   claim if proposed is some(network) {
-    if result.judged_with_rest is [only]
-        and today.has_same_junctions(network)
-        and with_roads_alone(today, network, only.roads).has_same_links(network) {
+    if result.judged_with_rest is [only] and are_whole_proposal(today, network, only.roads) {
       result.judged_alone.is_empty()
     } else {
       result.judged_alone.map(judged => judged.roads)
@@ -95,9 +93,7 @@ pub fn run(today: Network, proposed: Network?, demands: [Demand], limits: Limits
   })
 
   // It can also hide behind another change, such as a road that does the same harm.
-  is_whole = candidates is [only]
-    and today.has_same_junctions(changed)
-    and with_roads_alone(today, changed, only).has_same_links(changed)
+  is_whole = candidates is [only] and are_whole_proposal(today, changed, only)
   judged_alone = parallel.map(if is_whole { [] } else { candidates }, roads => {
     alone = outcome.of(with_roads_alone(today, changed, roads), demands, :selfish, limits)
     JudgedRoads {

@@ -1,7 +1,7 @@
 // Compares two networks that number their places and links alike, as a town and its proposal do.
 part of network
 
-// It doesn't matter how a turn came to be banned, or whether the usual delay is written out.
+// This leaves out the bans. It doesn't matter whether the usual delay is written out.
 pub fn Network.has_same_links(self, other: Network) -> Bool {
   claim result
     == (@links.size == other.links.size and every id, link in @links {
@@ -9,18 +9,30 @@ pub fn Network.has_same_links(self, other: Network) -> Bool {
       (link.road, link.from, link.to) == (twin.road, twin.from, twin.to)
         and link.curve.has_same_settings(twin.curve)
         and link.is_open == twin.is_open
-        and every next in @places[link.to].exits { @bans(id, next) == other.bans(id, next) }
     })
 
   if @links.size != other.links.size { return false }
   for id, link in @links {
     twin = other.links[id]
-    if (Link { ..link, curve: twin.curve, banned_next: twin.banned_next }) != twin { return false }
-    if not link.curve.has_same_settings(twin.curve) { return false }
+    if link.road != twin.road or link.from != twin.from or link.to != twin.to { return false }
+    if link.is_open != twin.is_open or not link.curve.has_same_settings(twin.curve) { return false }
+  }
 
+  true
+}
+
+// It doesn't matter how a turn came to be banned.
+pub fn Network.has_same_bans(self, other: Network) -> Bool {
+  require @links.size == other.links.size
+  claim result == every id, link in @links {
+    every next in @places[link.to].exits { @bans(id, next) == other.bans(id, next) }
+  }
+
+  for id, link in @links {
     // Trying every turn is slow where many roads meet.
+    twin = other.links[id]
     is_written_alike = link.banned_next == twin.banned_next
-      and @through_bans.get(link.to) == other.through_bans.get(link.to)
+      and @through_bans.get(link.to) == other.through_bans.get(twin.to)
     if is_written_alike { continue }
     if @places[link.to].exits.any(next => @bans(id, next) != other.bans(id, next)) { return false }
   }
