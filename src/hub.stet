@@ -1,5 +1,6 @@
 // Chooses which end of each journey to search from. One search serves all the journeys that start
 // at a place, or all those that end there, so the choice decides how many searches a round takes.
+// The top of spokes.stet says how hubs are used.
 import ./network { End, PlaceId }
 import ./town { Demand }
 
@@ -16,8 +17,9 @@ pub spec fn Hub.serves(self, demand: Demand) -> Bool {
   }
 }
 
-// Searching this many links takes too little time to be worth saving.
-const few_links = 1000
+// A round's work is its searches times the network's links. This much takes too little time to be
+// worth saving.
+const negligible_work = 1000
 
 // Returns a hub for each demand.
 pub fn choose(demands: [Demand], link_count: Size) -> List<Hub> {
@@ -30,8 +32,9 @@ pub fn choose(demands: [Demand], link_count: Size) -> List<Hub> {
 
   // Searching backward takes a second network, and picks differently among equally quick routes. So
   // it has to save most of the searches, and some real work.
-  saved = searches(origins) - searches(other)
-  if saved > searches(other) and saved * link_count > few_links { other } else { origins }
+  saved_searches = searches(origins) - searches(other)
+  saved_work = saved_searches * link_count
+  if saved_searches > searches(other) and saved_work > negligible_work { other } else { origins }
 }
 
 // This suits a town whose trips go both into its centers and out of them.

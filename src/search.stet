@@ -1,4 +1,5 @@
-// The fastest routes from one place to all the others.
+// The fastest routes from one place, the root, to all the others. To find the routes into a place,
+// spokes.stet searches from it in the network's mirror image.
 //
 // This is Dijkstra's search over links and not places, since a banned turn makes the way onward
 // depend on the way in. The fastest route may even pass a junction twice. A link costs the same
@@ -15,13 +16,13 @@ data Arrival { cost: F64, link: LinkId }
 
 pub type Tree {
   pub readonly network: read Network,
-  pub readonly origin: PlaceId,
+  pub readonly root: PlaceId,
   entries: List<Entry>,      // for each link, how the fastest route gets onto it
   arrivals: List<Arrival?>,  // for each place, the earliest
 }
-  claim are_legal(@network, @origin, @entries)
+  claim are_legal(@network, @root, @entries)
   claim are_real(@network, @entries, @arrivals)
-  claim has_every_start(@network, @origin, @entries)
+  claim has_every_start(@network, @root, @entries)
   claim every link in 0..@entries.size {
     if is_reached(@entries, link) { is_followed(@network, @entries, @arrivals, link) }
   }
@@ -29,15 +30,15 @@ pub type Tree {
 fn is_earlier(a: Arrival, b: Arrival) -> Bool { a.cost < b.cost }
 
 // `costs` has the time that each site takes.
-pub fn from(network: Network, costs: [F64], origin: PlaceId) -> Tree {
+pub fn from(network: Network, costs: [F64], root: PlaceId) -> Tree {
   require costs.size == network.site_count(), every cost in costs { cost >= 0 }
-  claim identical(result.network, network) and result.origin == origin
+  claim identical(result.network, network) and result.root == root
   claim result.is_fastest(costs)
 
   var entries = List.filled(network.links.size, Entry.unreached)
   var arrivals = List<Arrival?>.filled(network.places.size, none)
   var queue = Heap<Arrival>()
-  for link in network.places[origin].exits {
+  for link in network.places[root].exits {
     if not network.links[link].is_open { continue }
     entries[link] = :first
     enqueue(edit queue, Arrival { cost: costs[link], link })
@@ -46,8 +47,8 @@ pub fn from(network: Network, costs: [F64], origin: PlaceId) -> Tree {
   spec var times = costs[..network.links.size]  // when the far end of each link is reached
   spec var now = 0.0
   loop {
-    invariant are_legal(network, origin, entries)
-    invariant has_every_start(network, origin, entries)
+    invariant are_legal(network, root, entries)
+    invariant has_every_start(network, root, entries)
     invariant every queued in queue.items() { is_reached(entries, queued.link) }
 
     // So once the queue is empty, every legal turn off every link that was reached has been taken.
@@ -59,7 +60,7 @@ pub fn from(network: Network, costs: [F64], origin: PlaceId) -> Tree {
 
     // And no other way onto those links would have been faster.
     invariant is_timed(queue.items(), times, now)
-    invariant is_in_order(network, costs, origin, arrivals, times, now)
+    invariant is_in_order(network, costs, root, arrivals, times, now)
     invariant are_queued_or_prompt(network, costs, entries, arrivals, times, queue.items())
 
     arrival = dequeue(edit queue) else break
@@ -98,7 +99,7 @@ pub fn from(network: Network, costs: [F64], origin: PlaceId) -> Tree {
     }
   }
 
-  tree = Tree { network, origin, entries, arrivals }
+  tree = Tree { network, root, entries, arrivals }
   proof beats_every_route(tree, costs, times)
   tree
 }
@@ -110,7 +111,7 @@ pub spec fn Tree.is_fastest(self, costs: [F64]) -> Bool {
 
 pub spec fn Tree.is_fastest_to(self, place: PlaceId, costs: [F64]) -> Bool {
   every route: List<LinkId> {
-    if @network.is_route(@origin, place, route) {
+    if @network.is_route(@root, place, route) {
       @cost_to(place) is some(least) and 0 <= least <= route_cost(@network, costs, route)
     }
   }
@@ -180,19 +181,19 @@ fn dequeue(edit queue: Heap<Arrival>) -> Arrival? {
 
 // Returns none if there's no route.
 pub fn Tree.cost_to(self, place: PlaceId) -> F64? {
-  if place == @origin { 0 } else { @arrivals[place]?.cost }
+  if place == @root { 0 } else { @arrivals[place]?.cost }
 }
 
 pub fn Tree.route_to(self, place: PlaceId) -> List<LinkId>? {
   // The route uses no closed road and no banned turn.
-  claim if result is some(found) { @network.is_route(@origin, place, found) }
+  claim if result is some(found) { @network.is_route(@root, place, found) }
 
   // There's no answer only if there's no such route.
-  claim if result is none { @network.is_cut_off(@origin, place) }
+  claim if result is none { @network.is_cut_off(@root, place) }
 
-  if place == @origin { return [] }
+  if place == @root { return [] }
   arrival = @arrivals[place] else {
-    prove every route: List<LinkId> { not @network.is_route(@origin, place, route) } by {
+    prove every route: List<LinkId> { not @network.is_route(@root, place, route) } by {
       reaches_all_of(self, place, route, route.size - 1)
     }
 

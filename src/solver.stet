@@ -89,11 +89,10 @@ fn on_empty_roads(plan: Plan, demands: [Demand]) -> List<Journey> {
   claim accounts_for(result, plan.network, demands)
   claim every journey in result { journey.routes == journey.routes_in_use() }
 
-  first = plan.order.first() else return []
   costs = plan.network.site_curves().map(curve => F64(curve.minutes))
-  var journeys = List<Journey?>.filled(demands.size, none), fastest = plan.search(first, costs)
-  for at in plan.order {
-    invariant identical(fastest.network, plan.network) and journeys.size == demands.size
+  var journeys = List<Journey?>.filled(demands.size, none)
+  plan.each_demand(costs, (at, fastest) => {
+    invariant journeys.size == demands.size
     invariant every position, found in journeys {
       if found is some(journey) {
         journey.demand == demands[position]
@@ -102,9 +101,8 @@ fn on_empty_roads(plan: Plan, demands: [Demand]) -> List<Journey> {
       }
     }
 
-    if fastest.hub != plan.hubs[at] { fastest = plan.search(at, costs) }
     journeys[at] = Journey.new(demands[at], fastest)
-  }
+  })
 
   journeys.map(journey => journey else panic("the plan has every demand"))
 }
@@ -134,10 +132,9 @@ fn find_cheaper_routes(plan: Plan, traffic: Traffic, edit journeys: List<Journey
 
   claim every journey in old journeys { result.covers(journey, plan.network, traffic.costs) }
 
-  first = plan.order.first() else return Gap {}
-  var gap = Gap {}, cheapest = plan.search(first, traffic.costs)
-  for done, at in plan.order {
-    invariant identical(cheapest.network, plan.network) and cheapest.are_fastest(traffic.costs)
+  var gap = Gap {}
+  spec var done = 0
+  plan.each_demand(traffic.costs, (at, cheapest) => {
     invariant accounts_for(journeys, plan.network, (old journeys).map(earlier => earlier.demand))
     invariant every later in plan.order[done..] {
       identical(journeys[later], (old journeys)[later])
@@ -147,13 +144,13 @@ fn find_cheaper_routes(plan: Plan, traffic: Traffic, edit journeys: List<Journey
       gap.covers((old journeys)[earlier], plan.network, traffic.costs)
     }
 
-    if cheapest.hub != plan.hubs[at] { cheapest = plan.search(at, traffic.costs) }
+    spec done += 1
     edit journey = journeys[at]
-    least = cheapest.cost_for(journey.demand) else continue
+    least = cheapest.cost_for(journey.demand) else return
     gap.add(journey, traffic, cheapest.hub.end, least)
     proof is_covered(gap, journey, cheapest, traffic.costs)
     journey.consider(cheapest, traffic)
-  }
+  })
 
   prove every at, journey in old journeys {
     plan.order.has(at) and gap.covers(journey, plan.network, traffic.costs)

@@ -1,5 +1,15 @@
-// The fastest routes of all the journeys that share a hub. Those that end there are found by
-// searching the network's mirror image, in which every road and turn runs the other way.
+// Finds every journey's fastest route, with few searches. Four types take part:
+//
+// 1. A `Hub` (hub.stet) is the end of a journey that it's searched from: its origin, or else its
+//    destination. One search serves all the journeys that share a hub.
+// 2. A `Plan` is made once for each solution. It has a hub for each demand, and the network's
+//    mirror image if any hub is a destination. Every road and turn runs the other way in that.
+// 3. A `Tree` (search.stet) has the fastest routes from one place, its root, and knows nothing of
+//    hubs. An origin's tree is found in the network, and a destination's in the mirror image.
+// 4. `Spokes` are a hub and its tree. They turn the mirror's routes back around, so every route
+//    that they give leads from its journey's origin to its destination.
+//
+// In each round the solver calls `Plan.each_demand`, which gives it each demand's spokes.
 import ./hub { Hub }
 import ./network { LinkId, Network, PlaceId, backward_cost, cost_from, route_cost }
 import ./search { Tree }
@@ -32,8 +42,21 @@ pub spec fn Plan.serves(self, demands: [Demand]) -> Bool {
   @hubs.size == demands.size and every at, demand in demands { @hubs[at].serves(demand) }
 }
 
-// Searches from the hub of the demand at this position. `costs` has the time that each site takes.
-pub fn Plan.search(self, at: Size, costs: [F64]) -> Spokes {
+// Visits each demand's position with the spokes of its hub, searching once for each hub. `costs`
+// has the time that each site takes.
+pub fn Plan.each_demand(self, costs: [F64], visit: fn(Size, Spokes)) {
+  first = @order.first() else return
+  var fastest = @search(first, costs)
+  for at in @order {
+    invariant identical(fastest.network, @network) and fastest.are_fastest(costs)
+
+    if fastest.hub != @hubs[at] { fastest = @search(at, costs) }
+    visit(at, fastest)
+  }
+}
+
+// Searches from the hub of the demand at this position.
+fn Plan.search(self, at: Size, costs: [F64]) -> Spokes {
   claim identical(result.network, @network) and result.hub == @hubs[at]
   claim result.are_fastest(costs)
 
@@ -53,8 +76,9 @@ pub fn Plan.search(self, at: Size, costs: [F64]) -> Spokes {
   found
 }
 
+// The fastest routes of all the journeys that share a hub.
 pub type Spokes { pub readonly network: ProofOnly<Network>, pub readonly hub: Hub, tree: Tree }
-  claim @tree.origin == @hub.place
+  claim @tree.root == @hub.place
   claim match @hub.end {
     :origin => identical(@tree.network, @network)
     :destination => @tree.network.mirrors(@network)

@@ -23,24 +23,24 @@ spec fn is_timed(queue: [Arrival], times: [F64], now: F64) -> Bool {
 spec fn is_in_order(
   network: Network,
   costs: [F64],
-  origin: PlaceId,
+  root: PlaceId,
   arrivals: [Arrival?],
   times: [F64],
   now: F64,
 ) -> Bool {
   now >= 0
-    and starts_at_once(network, costs, origin, times)
+    and starts_at_once(network, costs, root, times)
     and (every link, time in times { 0 <= time <= now + onward_cost(network, costs, link) })
     and every earliest in arrivals {
       if earliest is some(arrival) { 0 <= arrival.cost <= now }
     }
 }
 
-spec fn starts_at_once(network: Network, costs: [F64], origin: PlaceId, times: [F64]) -> Bool {
+spec fn starts_at_once(network: Network, costs: [F64], root: PlaceId, times: [F64]) -> Bool {
   times.size == network.links.size
     and costs.size >= times.size
     and every id, link in network.links {
-      if link.is_open and link.from == origin { 0 <= times[id] <= costs[id] }
+      if link.is_open and link.from == root { 0 <= times[id] <= costs[id] }
     }
 }
 
@@ -160,7 +160,7 @@ proof fn stays_prompt(
 }
 
 spec fn is_finished(tree: Tree, costs: [F64], times: [F64]) -> Bool {
-  starts_at_once(tree.network, costs, tree.origin, times) and every link in 0..times.size {
+  starts_at_once(tree.network, costs, tree.root, times) and every link in 0..times.size {
     if is_reached(tree.entries, link) { is_prompt(tree.network, costs, tree.arrivals, times, link) }
   }
 }
@@ -174,7 +174,7 @@ proof fn keeps_up_with(
   step: Int,
 ) {
   require is_finished(tree, costs, times)
-  require tree.network.is_route(tree.origin, place, route), 0 <= step < route.size
+  require tree.network.is_route(tree.root, place, route), 0 <= step < route.size
   claim 0 <= times[route[step]] <= route_cost(tree.network, costs, route[..step + 1])
 
   if step > 0 {
@@ -198,7 +198,7 @@ proof fn beats_every_route(tree: Tree, costs: [F64], times: [F64]) {
 
   prove every place: PlaceId { tree.is_fastest_to(place, costs) } by {
     prove every route: List<LinkId> {
-      if tree.network.is_route(tree.origin, place, route) {
+      if tree.network.is_route(tree.root, place, route) {
         tree.cost_to(place) is some(least) and 0 <= least <= route_cost(tree.network, costs, route)
       }
     } by {

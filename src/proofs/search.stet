@@ -9,12 +9,12 @@ spec fn is_queued(queue: [Arrival], link: Int) -> Bool {
   any queued in queue { queued.link == link }
 }
 
-// Each link that was reached starts at the origin, or is a legal turn from another that was.
-spec fn are_legal(network: Network, origin: PlaceId, entries: [Entry]) -> Bool {
+// Each link that was reached starts at the root, or is a legal turn from another that was.
+spec fn are_legal(network: Network, root: PlaceId, entries: [Entry]) -> Bool {
   entries.size == network.links.size and every link, entry in entries {
     match entry {
       :unreached => true
-      :first => network.is_open(link) and network.links[link].from == origin
+      :first => network.is_open(link) and network.links[link].from == root
       :after(previous) => network.may_turn(previous, link) and is_reached(entries, previous)
     }
   }
@@ -31,9 +31,9 @@ spec fn are_real(network: Network, entries: [Entry], arrivals: [Arrival?]) -> Bo
   }
 }
 
-spec fn has_every_start(network: Network, origin: PlaceId, entries: [Entry]) -> Bool {
+spec fn has_every_start(network: Network, root: PlaceId, entries: [Entry]) -> Bool {
   every id, link in network.links {
-    if link.is_open and link.from == origin { is_reached(entries, id) }
+    if link.is_open and link.from == root { is_reached(entries, id) }
   }
 }
 
@@ -72,7 +72,7 @@ spec fn has_spread(
 }
 
 proof fn reaches_all_of(tree: Tree, place: PlaceId, route: [LinkId], step: Int) {
-  claim if tree.network.is_route(tree.origin, place, route) and 0 <= step < route.size {
+  claim if tree.network.is_route(tree.root, place, route) and 0 <= step < route.size {
     is_reached(tree.entries, route[step])
   }
 
