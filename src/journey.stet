@@ -82,7 +82,8 @@ pub fn Journey.consider(edit self, fastest: Spokes, traffic: Traffic) {
   claim @routes_in_use() == (old self).routes_in_use()
 
   cost = fastest.cost_for(@demand) else return
-  if @routes.any(route => traffic.cost_from(fastest.hub.end, route.links) <= cost) { return }
+  end = fastest.hub.end
+  if @routes.any(route => traffic.cost_of(route.links, added_from: end) <= cost) { return }
   links = fastest.route_for(@demand) else panic("a place that has a cost has a route")
   @routes.push(Route { links, shares: 0, past_shares: 0 })
 }

@@ -167,7 +167,7 @@ fn Gap.add(edit self, journey: Journey, traffic: Traffic, end: End, least: F64) 
   claim @covers_saving(journey, traffic.network, traffic.costs, end, least)
 
   for route in journey.routes {
-    cost = traffic.cost_from(end, route.links)
+    cost = traffic.cost_of(route.links, added_from: end)
     if cost <= least { continue }
     @total += journey.trips_on(route) * (cost - least)
     if is_negligible(cost - least, cost) { continue }

@@ -62,7 +62,18 @@ fn Routing.cost(self, curve: Curve, flow: F64) -> F64 {
   curve.minutes + @delay_weight(curve) * curve.delay_at(flow)
 }
 
-pub fn Traffic.cost_of(self, route: [LinkId]) -> F64 {
+// Added up from the end that a search began at, the cost rounds just as the search's does. So a
+// route never seems slower than itself.
+pub fn Traffic.cost_of(self, route: [LinkId], added_from: End = :origin) -> F64 {
+  claim identical(result, cost_from(added_from, @network, @costs, route))
+
+  match added_from {
+    :origin => @sum_forward(route)
+    :destination => @sum_backward(route)
+  }
+}
+
+fn Traffic.sum_forward(self, route: [LinkId]) -> F64 {
   claim identical(result, route_cost(@network, @costs, route))
 
   if not @has_junctions {
@@ -72,25 +83,27 @@ pub fn Traffic.cost_of(self, route: [LinkId]) -> F64 {
 
   var total = 0.0
   for step, link in route {
-    junction = if step == 0 { none } else { @junctions[link] }
-    total += if junction is some(site) { @costs[site] + @costs[link] } else { @costs[link] }
+    junction_before = if step == 0 { none } else { @junctions[link] }
+    total += @step_cost(link, junction_before)
   }
 
   total
 }
 
-// This rounds just as a search from that end does, so a route never seems slower than itself.
-pub fn Traffic.cost_from(self, end: End, route: [LinkId]) -> F64 {
-  claim identical(result, cost_from(end, @network, @costs, route))
+fn Traffic.sum_backward(self, route: [LinkId]) -> F64 {
+  claim identical(result, backward_cost(@network, @costs, route))
 
-  if end == :origin { return @cost_of(route) }
   var total = 0.0
   for step, link in reverse route {
-    junction = if step + 1 == route.size { none } else { @junctions[route[step + 1]] }
-    total += if junction is some(site) { @costs[site] + @costs[link] } else { @costs[link] }
+    junction_after = if step + 1 == route.size { none } else { @junctions[route[step + 1]] }
+    total += @step_cost(link, junction_after)
   }
 
   total
+}
+
+fn Traffic.step_cost(self, link: LinkId, junction: SiteId?) -> F64 {
+  if junction is some(site) { @costs[site] + @costs[link] } else { @costs[link] }
 }
 
 proof fn without_junctions(network: Network, costs: [F64], route: [LinkId]) {
