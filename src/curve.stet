@@ -33,8 +33,6 @@ pub fn Curve.delay_at(self, flow: F64) -> F64 {
   @delay_at_capacity() * (flow / @capacity).powi(@power)
 }
 
-pub fn Curve.time_at(self, flow: F64) -> F64 { @minutes + @delay_at(flow) }
-
 // Returns the minutes that one more trip would add to the travel time.
 pub fn Curve.slope_at(self, flow: F64) -> F64 {
   @delay_at_capacity() * F64(@power) * (flow / @capacity).powi(@power - 1) / @capacity

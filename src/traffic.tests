@@ -11,6 +11,25 @@ fn two_roads(first: Str, second: Str, routing: Routing) -> (Traffic, Switch) {
 
 const narrow = "minutes 0 capacity 100 delay 1 power 1"
 
+fn travel_time(curve: Curve, flow: F64) -> F64 { Routing.selfish.cost(curve, flow) }
+
+test "a road is 15% slower at capacity, and much slower beyond it" {
+  curve = Curve { minutes: 10, capacity: 1000 }
+  expect travel_time(curve, 0) == 10
+    and travel_time(curve, 1000) == 11.5
+    and travel_time(curve, 2000) == 34
+}
+
+test "a road can have its own delay and power" {
+  curve = Curve { minutes: 0, capacity: 4000, delay: 40, power: 1 }
+  expect travel_time(curve, 2000) == 20 and curve.slope_at(0) == 0.01
+}
+
+test "the largest flow has a finite total time on any road" (curve: Curve) {
+  flow = F64(Int.max_value())
+  expect (flow * flow * travel_time(curve, flow)).is_finite()
+}
+
 test "a switch leaves out the links that both routes use" {
   network = network_of(["A -> B", "B -> C", "C -> D", "D -> E", "B -> C", "D -> E"])
   traffic = Traffic.new(network, :selfish, List.filled(6, 0.0))
