@@ -9,6 +9,7 @@ import ./network { LinkId, Network, PlaceId, SiteId }
 import ./outcome { Outcome }
 import ./scenario { Scenario }
 import ./setback { Setback }
+import ./shown_minutes
 import ./study { JudgedRoads, Study }
 
 pub data Detail {
@@ -21,7 +22,7 @@ pub type RowLimit = Int where it >= 1, "must be at least 1"
 
 pub fn write(results: Study, detail: Detail) -> Text {
   // No choice of detail leaves out the warning that a solution hasn't settled.
-  claim if warning(results) is some(text) { result.contains(text) }
+  claim if unsettled_warning(results) is some(text) { result.contains(text) }
 
   joined(sections_of(results, detail))
 }
@@ -48,7 +49,7 @@ fn sections_of(results: Study, detail: Detail) -> List<Text> {
 }
 
 fn findings(results: Study, has_tables: Bool, has_routes: Bool) -> List<Text> {
-  claim if warning(results) is some(text) { result.has(text) }
+  claim if unsettled_warning(results) is some(text) { result.has(text) }
 
   scenarios = results.scenarios
   var sections = List<Text>()
@@ -64,7 +65,7 @@ fn findings(results: Study, has_tables: Bool, has_routes: Bool) -> List<Text> {
 
   sections += [stranded_trips(scenarios), totals(scenarios)]
   if spelling_warning(scenarios) is some(text) { sections.push(text) }
-  if warning(results) is some(text) { sections.push(text) }
+  if unsettled_warning(results) is some(text) { sections.push(text) }
   if not results.judged_with_rest.is_empty() {
     sections.push(added_roads(results.judged_with_rest, :rest_of_proposal))
   }
@@ -163,7 +164,7 @@ fn site_cell(scenario: Scenario, site: SiteId, curve: Curve, column: SiteColumn)
   match column {
     :flow => number(flow, 1)
     :load => "{number(100 * flow / curve.capacity, 0)}%"
-    :delay => number(curve.delay_at(flow), 2)
+    :delay => shown_minutes.text(curve.delay_at(flow))
     :ideal_flow => number(scenario.ideal.solution.flows[site], 1)
   }
 }
@@ -184,7 +185,7 @@ fn journeys(scenarios: [Scenario]) -> Text {
 
 fn journey_cell(outcome: Outcome, at: Size) -> Text {
   if outcome.solution.journeys[at].is_stranded() { return "no route" }
-  number(outcome.average_minutes(at), setback.shown_places)
+  shown_minutes.text(outcome.average_minutes(at))
 }
 
 fn worse_journeys(today: Scenario, proposed: Scenario, limit: RowLimit) -> Text {
@@ -203,7 +204,7 @@ fn worse_journeys(today: Scenario, proposed: Scenario, limit: RowLimit) -> Text 
         listed.trips.with_commas(),
         journey_cell(today.selfish, listed.journey),
         journey_cell(proposed.selfish, listed.journey),
-        if listed.loss is :minutes(extra) { number(extra, setback.shown_places) } else { "-" },
+        if listed.loss is :minutes(extra) { shown_minutes.text(extra) } else { "-" },
       ]
     )
   }
@@ -233,7 +234,7 @@ fn routes(scenario: Scenario, stage: Str) -> Text {
       rows.push(
         place_names(scenario.network, journey.demand.from, journey.demand.to) + [
           number(journey.trips_on(route), 1),
-          number(scenario.selfish.times.cost_of(route.links), 2),
+          shown_minutes.text(scenario.selfish.times.cost_of(route.links)),
           if names.is_empty() { "-" } else { names.join(" > ") },
         ]
       )
@@ -299,7 +300,7 @@ fn spelling_warning(scenarios: [Scenario]) -> Text? {
   if lines.is_empty() { none } else { lines.join("") }
 }
 
-fn warning(results: Study) -> Text? {
+fn unsettled_warning(results: Study) -> Text? {
   // There's a warning unless every solution has settled.
   spec are_scenarios_settled = every scenario in results.scenarios {
     scenario.selfish.solution.is_settled and scenario.ideal.solution.is_settled

@@ -1,5 +1,6 @@
 // Finds the journeys that a change makes worse, and puts the worst first.
 import ./outcome { Outcome }
+import ./shown_minutes
 import ./statement { Trips }
 
 pub data Setback {
@@ -12,13 +13,9 @@ pub type Loss =
   | route
   | minutes(F64)  // for all of its trips together
 
-pub const shown_places = 2
-
 // Both outcomes have to be of selfish routing, for the same demands.
 pub fn find_all(before: Outcome, after: Outcome) -> List<Setback> {
-  require before.solution.journeys.size == after.solution.journeys.size
-  require before.journey_minutes.size == after.journey_minutes.size
-  require before.journey_minutes.size == before.solution.journeys.size
+  require have_as_many_journeys(before, after)
 
   // Just the journeys that are worse are listed, with their trips and what they lose.
   claim every setback in result { setback.is_between(before, after) }
@@ -52,9 +49,7 @@ pub fn find_all(before: Outcome, after: Outcome) -> List<Setback> {
 
 // Returns the journeys that show a longer time, though the solver's error could explain it.
 pub fn find_inconclusive(before: Outcome, after: Outcome) -> List<Size> {
-  require before.solution.journeys.size == after.solution.journeys.size
-  require before.journey_minutes.size == after.journey_minutes.size
-  require before.journey_minutes.size == before.solution.journeys.size
+  require have_as_many_journeys(before, after)
 
   // A journey that looks slower is either here, once, or among those that `find_all` lists.
   claim every at in 0..before.solution.journeys.size {
@@ -75,11 +70,19 @@ pub fn find_inconclusive(before: Outcome, after: Outcome) -> List<Size> {
   found
 }
 
+fn have_as_many_journeys(before: Outcome, after: Outcome) -> Bool {
+  count = before.solution.journeys.size
+  after.solution.journeys.size == count
+    and before.journey_minutes.size == count
+    and after.journey_minutes.size == count
+}
+
 // Whether the table of journeys shows a longer time after than before.
 fn looks_slower(before: Outcome, after: Outcome, at: Size) -> Bool {
   not before.solution.journeys[at].is_stranded()
     and not after.solution.journeys[at].is_stranded()
-    and as_shown(after.average_minutes(at)) > as_shown(before.average_minutes(at))
+    and shown_minutes.value(after.average_minutes(at))
+      > shown_minutes.value(before.average_minutes(at))
 }
 
 spec fn Setback.is_between(self, before: Outcome, after: Outcome) -> Bool {
@@ -117,11 +120,6 @@ fn loss_of(before: Outcome, after: Outcome, at: Size) -> Loss? {
 fn Setback.rank(self) -> (Int, Int, F64) {
   match @loss {
     :route => (0, -@trips, 0)
-    :minutes(extra) => (1, 0, -as_shown(extra))
+    :minutes(extra) => (1, 0, -shown_minutes.value(extra))
   }
-}
-
-// `round_to` won't do, since near a half it may round the other way from the printed digits.
-fn as_shown(minutes: F64) -> F64 {
-  minutes.to_fixed(shown_places).to_float() else panic("every time is finite")
 }
