@@ -429,9 +429,6 @@ fn Town.add_links(edit self, road: Road, from: PlaceId, to: PlaceId, curve: Curv
   proved require @network.is_named(from, road.from) and @network.is_named(to, road.to)
 
   spec lines = (old @lines) + [:road(road)]
-  claim meaning.has_roads_of(lines, @network)
-  claim meaning.has_closures_of(lines, @network)
-  claim meaning.has_bans_of(lines, @network)
   claim @is_described_by(lines)
 
   there = @network.add_link(road.name, from, to, curve)
@@ -445,6 +442,11 @@ fn Town.add_links(edit self, road: Road, from: PlaceId, to: PlaceId, curve: Curv
 
   @roads[road.name] = links
   @road_ends.extend([from, to])
+
+  // These are parts of the claim. Without them as steps, its proof needs the longer search.
+  prove meaning.has_roads_of(lines, @network)
+  prove meaning.has_closures_of(lines, @network)
+  prove meaning.has_bans_of(lines, @network)
 }
 
 // A place that no road reaches is no mistake, since a proposal may connect it.
