@@ -131,12 +131,8 @@ pub fn with_roads_alone(before: Network, after: Network, roads: [Text]) -> Netwo
 
   claim are_junctions_alone(result.junctions, before, after, roads)
 
-  // A new link that stays closed has no bans of today's to go by, so it keeps the proposal's too.
-  // That way it doesn't keep one road from being the whole proposal.
   added = added_links(before, after, roads)
-  var as_proposed = copy added
-  for id in before.links.size..after.links.size { as_proposed.add(id) }
-
+  as_proposed = with_new_links(before, after, added)
   var network = copy after
   network.junctions = junctions_alone(before, after, roads)
   network.through_bans = through_bans_alone(before, after, Frozen.of(as_proposed))
@@ -159,6 +155,18 @@ pub fn with_roads_alone(before: Network, after: Network, roads: [Text]) -> Netwo
   network
 }
 
+// A new link that stays closed has no bans of today's to go by, so it keeps the proposal's, as an
+// added one does. That way it doesn't keep one road from being the whole proposal.
+fn with_new_links(before: Network, after: Network, added: Set<LinkId>) -> Set<LinkId> {
+  claim every link: LinkId {
+    result.has(link) == (added.has(link) or before.links.size <= link < after.links.size)
+  }
+
+  var links = copy added
+  for id in before.links.size..after.links.size { links.add(id) }
+  links
+}
+
 // Turns onto and off these links go by the places that the proposal closes to through traffic, and
 // the rest go by those that are closed today.
 fn through_bans_alone(
@@ -166,6 +174,19 @@ fn through_bans_alone(
   after: Network,
   links: Frozen<Set<LinkId>>,
 ) -> Map<PlaceId, ThroughBan> {
+  claim every place: PlaceId {
+    (is_closed_before, is_closed_after) =
+      (before.through_bans.has(place), after.through_bans.has(place))
+    match result.get(place) {
+      none => not is_closed_before and not is_closed_after
+      some(:every_turn) => is_closed_before and is_closed_after
+      some(:turns_with(these)) =>
+        is_closed_after and not is_closed_before and identical(these, links)
+      some(:turns_without(these)) =>
+        is_closed_before and not is_closed_after and identical(these, links)
+    }
+  }
+
   var bans = Map<PlaceId, ThroughBan>()
   for place, _ in before.through_bans { bans[place] = :turns_without(links) }
   for place, _ in after.through_bans {

@@ -70,6 +70,10 @@ pub fn solve(network: Network, demands: [Demand], routing: Routing, limits: Limi
     is_settled = gap.worst_share <= limits.tolerance
     if is_settled or rounds >= limits.max_rounds {
       drop_unused_routes(edit journeys)
+      prove every at, journey in journeys {
+        journey.demand == counted[at].demand and journey.routes == counted[at].routes
+      }
+
       prove identical(journeys, counted)
       return Solution { journeys, flows: traffic.flows, gap, rounds, is_settled }
     }

@@ -45,13 +45,13 @@ pub spec fn Plan.serves(self, demands: [Demand]) -> Bool {
 // Visits each demand's position with the spokes of its hub, searching once for each hub. `costs`
 // has the time that each site takes.
 pub fn Plan.each_demand(self, costs: [F64], visit: fn(Size, Spokes)) {
-  first = @order.first() else return
-  var fastest = @search(first, costs)
-  for at in @order {
-    invariant identical(fastest.network, @network) and fastest.are_fastest(costs)
-
-    if fastest.hub != @hubs[at] { fastest = @search(at, costs) }
-    visit(at, fastest)
+  var done = 0
+  while done < @order.size {
+    fastest = @search(@order[done], costs)
+    while done < @order.size and @hubs[@order[done]] == fastest.hub {
+      visit(@order[done], fastest)
+      done += 1
+    }
   }
 }
 

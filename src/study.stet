@@ -83,27 +83,56 @@ pub fn run(today: Network, proposed: Network?, demands: [Demand], limits: Limits
 
   // A harmful road can hide in a proposal that helps overall, so each is taken out in turn.
   candidates = roads_and_groups(today, changed)
-  judged_with_rest = parallel.map(candidates, roads => {
-    without = outcome.of(without_roads(today, changed, roads), demands, :selfish, limits)
-    JudgedRoads {
-      roads,
-      effect: effect.between(without, after.selfish),
-      is_settled: without.solution.is_settled,
-    }
-  })
+  judged_with_rest = parallel.map(candidates, roads => judge_with_rest(today, after, roads, limits))
 
   // It can also hide behind another change, such as a road that does the same harm.
   is_whole = candidates is [only] and are_whole_proposal(today, changed, only)
   judged_alone = parallel.map(if is_whole { [] } else { candidates }, roads => {
-    alone = outcome.of(with_roads_alone(today, changed, roads), demands, :selfish, limits)
-    JudgedRoads {
-      roads,
-      effect: effect.between(before.selfish, alone),
-      is_settled: alone.solution.is_settled,
-    }
+    judge_alone(before, changed, roads, limits)
   })
 
   Study { scenarios: [before, after], effect: overall, judged_with_rest, judged_alone }
+}
+
+fn judge_with_rest(
+  today: Network,
+  whole: Scenario,
+  roads: List<Text>,
+  limits: Limits,
+) -> JudgedRoads {
+  claim result.roads == roads
+  claim result.is_between(
+    outcome.of(without_roads(today, whole.network, roads), whole.demands, :selfish, limits),
+    whole.selfish,
+  )
+
+  without = outcome.of(without_roads(today, whole.network, roads), whole.demands, :selfish, limits)
+  JudgedRoads {
+    roads,
+    effect: effect.between(without, whole.selfish),
+    is_settled: without.solution.is_settled,
+  }
+}
+
+fn judge_alone(
+  today: Scenario,
+  proposed: Network,
+  roads: List<Text>,
+  limits: Limits,
+) -> JudgedRoads {
+  claim result.roads == roads
+  claim result.is_alone_between(
+    today.selfish,
+    outcome.of(with_roads_alone(today.network, proposed, roads), today.demands, :selfish, limits),
+  )
+
+  network = with_roads_alone(today.network, proposed, roads)
+  alone = outcome.of(network, today.demands, :selfish, limits)
+  JudgedRoads {
+    roads,
+    effect: effect.between(today.selfish, alone),
+    is_settled: alone.solution.is_settled,
+  }
 }
 
 spec fn JudgedRoads.is_between(self, without: Outcome, whole: Outcome) -> Bool {
