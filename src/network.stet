@@ -88,6 +88,8 @@ pub fn Network.bans(self, link: LinkId, next: LinkId) -> Bool {
 // Whether a ban on through traffic covers that turn.
 pub fn Network.bans_through(self, link: LinkId, next: LinkId) -> Bool {
   require link < @links.size
+  claim if not @through_bans.has(@links[link].to) { not result }
+  claim if @through_bans.get(@links[link].to) is some(:every_turn) { result }
 
   @through_bans.get(@links[link].to) is some(ban) and ban.covers(link, next)
 }
